@@ -4,7 +4,7 @@ import ./solids
 
 // Describes a four-dimensional solid.
 data Options {
-  solid: Text = "tesseract",  // 5-cell, tesseract, 16-cell or 24-cell
+  solid: Text = "tesseract",  // 5-cell, tesseract, 16-cell, 24-cell, 120-cell, 600-cell, 3x5 or 3+5
 }
 
 Options is cli.Cli { solid as "SOLID" }

@@ -1,6 +1,7 @@
 // Points and rotations in four dimensions. Our own space is where w is 0.
 import vectors
 
+pub type Vec3 = vectors.Vec3<F64>
 pub type Vec4 = vectors.Vec4<F64>
 
 pub fn vec4(x: F64, y: F64, z: F64, w: F64) -> Vec4 { vectors.vec4(x, y, z, w) }

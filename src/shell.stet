@@ -1,0 +1,50 @@
+// The closed surface of a slice. A Shell can only be made here, from faces that pass the check.
+import ./polytope { Edge }
+import ./space { Vec3 }
+
+// The part of a cell that's in our space. Its corners run counterclockwise, seen from outside.
+pub data Facet { cell: Int, corners: List<Int> }
+
+pub type Shell {
+  pub readonly corners: List<Vec3>,
+  pub readonly edges: List<Edge>,
+  pub readonly faces: List<Facet>,
+}
+  claim @corners.size - @edges.size + @faces.size == 2
+  claim is_watertight(all_sides(@faces))
+  claim @edges == all_sides(@faces).filter(side => side.0 < side.1)
+
+// Each side of a face is met by exactly one other, which runs the opposite way.
+spec fn is_watertight(sides: [(Int, Int)]) -> Bool {
+  every side in sides {
+    side.0 != side.1 and sides.count_of(side) == 1 and sides.count_of((side.1, side.0)) == 1
+  }
+}
+
+fn all_sides(faces: [Facet]) -> List<(Int, Int)> {
+  faces.flat_map(face => polytope.sides(face.corners))
+}
+
+fn sides_pair_up(sides: [(Int, Int)]) -> Bool {
+  claim result == is_watertight(sides)
+
+  var seen = Set<(Int, Int)>()
+  for at, side in sides {
+    invariant every other: (Int, Int) {
+      sides[..at].count_of(other) == if seen.has(other) { 1 } else { 0 }
+    }
+
+    if seen.has(side) { return false }
+    seen.add(side)
+  }
+
+  sides.all(side => side.0 != side.1 and seen.has((side.1, side.0)))
+}
+
+// Returns none unless the faces close up, with corners minus edges plus faces equal to two.
+pub fn Shell.close(take corners: List<Vec3>, take faces: List<Facet>) -> Shell? {
+  sides = all_sides(faces)
+  edges = sides.filter(side => side.0 < side.1)
+  if not sides_pair_up(sides) or corners.size - edges.size + faces.size != 2 { return none }
+  Shell { corners, edges, faces }
+}

@@ -1,0 +1,54 @@
+import ./pose { Part, Pose }
+import ./solids
+
+fn census_at(name: Str, part: Part, position: F64) -> Census {
+  solid = (solids.parse(name) else panic("the name is known")).build()
+  of(slice.cut(solid, Pose().aimed(solid, part).moved_to(position)))
+}
+
+expect census_at("tesseract", :corner, -2).caption() == "nothing"
+expect census_at("tesseract", :corner, -1).caption() == "point: 1 corner, 0 edges, 0 faces"
+
+expect census_at("16-cell", :face, F64(1.0 / 3).sqrt()).caption()
+  == "flat triangle: 3 corners, 3 edges, 1 face"
+
+expect census_at("tesseract", :corner, 0.2).caption()
+  == "truncated tetrahedron: 12 corners, 18 edges, 8 faces (4 triangles, 4 hexagons)"
+
+test "well-known slices get their usual names" {
+  (solid, part, position, expected) = each(
+    ("tesseract", Part.corner, 0.0, "octahedron"),
+    ("tesseract", Part.edge, 0.0, "hexagonal prism"),
+    ("tesseract", Part.edge, 0.7, "triangular prism"),
+    ("tesseract", Part.cell, 0.0, "cuboid"),
+    ("16-cell", Part.cell, 0.0, "cuboctahedron"),
+    ("16-cell", Part.edge, F64(0.5).sqrt(), "line segment"),
+    ("24-cell", Part.corner, 0.0, "rhombic dodecahedron"),
+    ("24-cell", Part.corner, 0.2, "chamfered cube"),
+    ("24-cell", Part.cell, 0.3, "truncated octahedron"),
+    ("120-cell", Part.cell, 0.9, "pentagonal dodecahedron"),
+    ("120-cell", Part.cell, 0.75, "truncated dodecahedron"),
+    ("600-cell", Part.corner, 0.9, "icosahedron"),
+    ("600-cell", Part.corner, 0.0, "80-faced solid"),
+    ("3x30", Part.cell, 0.0, "30-gonal prism"),
+  )
+  expect census_at(solid, part, position).name() == expected
+}
+
+expect Census { corners: 5, edges: 8, face_sides: [3, 3, 3, 3, 4] }.name()
+  == "quadrilateral pyramid"
+
+expect Census { corners: 8, edges: 12, face_sides: [3, 3, 4, 4, 5, 5] }.name() == "hexahedron"
+
+type Sides = Int where 3 <= it <= 6
+type Faces = List<Sides> where it.size >= 4
+
+test "different counts never share a caption" (a: Faces, b: Faces) {
+  censuses = [a, b].map(faces => {
+    face_sides: List<Int> = faces.map(sides => sides)
+    edges = face_sides.sum() / 2
+    Census { corners: max(4, edges + 2 - faces.size), edges, face_sides: face_sides.sorted() }
+  })
+
+  expect (censuses[0] == censuses[1]) == (censuses[0].caption() == censuses[1].caption())
+}

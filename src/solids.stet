@@ -59,11 +59,11 @@ pub fn Solid.build(self) -> Polytope {
     :regular(:hundred_twenty_cell) => Polytope(tetrahedron_centers(icosians()), icosians())
     :regular(:six_hundred_cell) => Polytope(icosians(), tetrahedron_centers(icosians()))
     :duoprism(first, second) => Polytope(
-      paired(polygon(first), polygon(second)),
-      side_by_side(dual_polygon(first), dual_polygon(second)),
+      paired(polygon(first, 0.5), polygon(second, 0.5)),
+      side_by_side(polygon(first, 0), polygon(second, 0)),
     )
     :duopyramid(first, second) => Polytope(
-      side_by_side(polygon(first), polygon(second)),
+      side_by_side(polygon(first, 0), polygon(second, 0)),
       paired(dual_polygon(first), dual_polygon(second)),
     )
   }
@@ -125,17 +125,20 @@ fn tetrahedron_centers(corners: [Vec4]) -> List<Vec4> {
 
 type Polygon = List<(F64, F64)>
 
-fn polygon(sides: Sides) -> Polygon { ring(sides, 0, 1) }
-
-// Has a corner out beyond the middle of each of `polygon`'s sides, at one over that side's
-// distance.
-fn dual_polygon(sides: Sides) -> Polygon { ring(sides, 0.5, 1 / (tau / F64(2 * sides)).cos()) }
-
-fn ring(count: Sides, start: F64, radius: F64) -> Polygon {
-  List.filled_by(count, index => {
-    angle = tau * (F64(index) + start) / F64(count)
-    (radius * angle.cos(), radius * angle.sin())
+// The first corner is `start` sides round from the first axis. Duoprisms and duopyramids begin half
+// a side apart, so that 4x4 stands as the tesseract does, and 4+4 as the 16-cell.
+fn polygon(sides: Sides, start: F64) -> Polygon {
+  List.filled_by(sides, index => {
+    angle = tau * (F64(index) + start) / F64(sides)
+    (angle.cos(), angle.sin())
   })
+}
+
+// Has a corner beyond the middle of each side of `polygon(sides, 0)`, at one over that side's
+// distance.
+fn dual_polygon(sides: Sides) -> Polygon {
+  apothem = (tau / F64(2 * sides)).cos()
+  polygon(sides, 0.5).map(((x, y)) => (x / apothem, y / apothem))
 }
 
 fn paired(first: Polygon, second: Polygon) -> List<Vec4> {

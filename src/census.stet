@@ -93,7 +93,7 @@ fn solid_name(face_types: [(Int, Int)]) -> Text {
     [(12, 5), (20, 6)] => "truncated icosahedron"
     [(walls, 4), (2, sides)] if walls == sides => "{polygon_adjective(sides)} prism"
     [(walls, 3), (1, sides)] if walls == sides => "{polygon_adjective(sides)} pyramid"
-    else => polyhedron_name(face_types.sum(face_type => face_type.0))
+    else => polyhedron_name(face_types.sum(face_type => face_type.0), is_mixed: face_types.size > 1)
   }
 }
 
@@ -117,8 +117,9 @@ table greek_prefix(count: Int) -> Str? {
   else => none
 }
 
-fn polyhedron_name(faces: Int) -> Text {
-  if greek_prefix(faces) is some(prefix) { "{prefix}hedron" } else { "{faces}-faced solid" }
+fn polyhedron_name(faces: Int, is_mixed: Bool) -> Text {
+  prefix = greek_prefix(faces) else return "{faces}-faced solid"
+  if is_mixed { "irregular {prefix}hedron" } else { "{prefix}hedron" }
 }
 
 fn polygon_name(sides: Int) -> Text {

@@ -38,7 +38,8 @@ test "well-known slices get their usual names" {
 expect Census { corners: 5, edges: 8, face_sides: [3, 3, 3, 3, 4] }.name()
   == "quadrilateral pyramid"
 
-expect Census { corners: 8, edges: 12, face_sides: [3, 3, 4, 4, 5, 5] }.name() == "hexahedron"
+expect Census { corners: 8, edges: 12, face_sides: [3, 3, 4, 4, 5, 5] }.name()
+  == "irregular hexahedron"
 
 type Sides = Int where 3 <= it <= 6
 type Faces = List<Sides> where it.size >= 4

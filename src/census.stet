@@ -6,8 +6,6 @@ import ./slice { Slice }
 // `face_sides` has each face's number of sides, in rising order.
 pub data Census { corners: Int, edges: Int, face_sides: List<Int> = [] }
 
-pub data FaceType { sides: Int, count: Int }
-
 pub fn of(slice: Slice) -> Census {
   match slice {
     :nothing => Census { corners: 0, edges: 0 }
@@ -45,19 +43,25 @@ pub proof fn caption_follows_the_counts(a: Shell, b: Shell) {
   claim of(:solid(a)).caption() == of(:solid(b)).caption()
 }
 
-pub fn Census.face_types(self) -> List<FaceType> {
-  @face_sides.chunks_by(sides => sides).map(run => FaceType { sides: run[0], count: run.size })
+pub fn Census.is_solid(self) -> Bool { @face_sides.size > 1 }
+
+// Returns how many faces there are of each type, and their number of sides.
+fn Census.face_types(self) -> List<(Int, Int)> {
+  @face_sides.chunks_by(sides => sides).map(run => (Int(run.size), run[0]))
 }
 
-pub fn FaceType.label(self) -> Text {
-  noun = polygon_name(@sides)
-  @count.with_noun(noun, "{noun}s")
+pub fn Census.face_list(self) -> Text {
+  labels = @face_types().map(((count, sides)) => {
+    noun = polygon_name(sides)
+    count.with_noun(noun, "{noun}s")
+  })
+
+  labels.join(", ")
 }
 
 pub fn Census.caption(self) -> Text {
   if @corners == 0 { return @name() }
-  face_types = @face_types().map(face_type => face_type.label()).join(", ")
-  "{@name()}: {@totals()}" + if @face_sides.size > 1 { " ({face_types})" } else { "" }
+  "{@name()}: {@totals()}" + if @is_solid() { " ({@face_list()})" } else { "" }
 }
 
 pub fn Census.totals(self) -> Text {
@@ -70,11 +74,10 @@ pub fn Census.name(self) -> Text {
   match @face_sides {
     [] => ["nothing", "point", "line segment"][@corners]
     [sides] => "flat {polygon_name(sides)}"
-    else => solid_name(@face_types().map(face_type => (face_type.count, face_type.sides)))
+    else => solid_name(@face_types())
   }
 }
 
-// Each face type is a count and a number of sides.
 fn solid_name(face_types: [(Int, Int)]) -> Text {
   match face_types {
     [(4, 3)] => "tetrahedron"

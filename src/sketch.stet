@@ -12,9 +12,9 @@ import ./space { Vec3, Vec4 }
 const light_distance: F64 = 2.2
 
 // The camera is off every axis and diagonal, so that a symmetric solid's edges seldom overlap.
-const toward_camera: Vec3 = unit(vectors.vec3<F64>(0.47, 0.33, 1))
-const page_right: Vec3 = unit(vectors.vec3<F64>(0, 1, 0).cross(toward_camera))
-const page_up: Vec3 = toward_camera.cross(page_right)
+pub const toward_camera: Vec3 = unit(vectors.vec3<F64>(0.47, 0.33, 1))
+pub const page_right: Vec3 = unit(vectors.vec3<F64>(0, 1, 0).cross(toward_camera))
+pub const page_up: Vec3 = toward_camera.cross(page_right)
 
 fn unit(v: Vec3) -> Vec3 { v.scale(1 / v.length()) }
 

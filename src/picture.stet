@@ -1,0 +1,154 @@
+// Draws one frame as SVG: the shadow on the left, the slice on the right and the caption below.
+import markup
+import ./census { Census }
+import ./palette
+import ./polytope { Polytope }
+import ./pose { Pose }
+import ./sketch { Line, Patch, Sketch, Spot }
+import ./slice { Slice }
+
+pub data Frame { title: Text, number: Int, pose: Pose, slice: Slice, census: Census }
+
+// Where a sketch goes on the page, with its scale in pixels for each radius of the solid.
+data Panel { x: F64, y: F64, scale: F64 }
+
+const shadow_panel = Panel { x: 305, y: 332, scale: 205 }
+const slice_panel = Panel { x: 895, y: 332, scale: 228 }
+
+// Past this many corners, dots would only clutter a drawing.
+const max_dots = 64
+
+pub fn draw(solid: Polytope, frame: Frame) -> Text {
+  cut = sketch.of_slice(solid, frame.pose, frame.slice)
+  svg: Html = """
+    <svg xmlns="http://www.w3.org/2000/svg" width="1200" height="760" viewBox="0 0 1200 760" font-family="Helvetica, Arial, sans-serif" fill="#1f2637" stroke-linejoin="round" stroke-linecap="round">
+    <title>{frame.census.caption()}</title>
+    <rect width="1200" height="760" fill="#f1ede4"/>
+    <text x="24" y="39" font-size="22" font-weight="bold">{frame.title}</text>
+    <text x="1176" y="39" font-size="15" text-anchor="end">{solid.summary()} · frame {frame.number}</text>
+    {backdrop(shadow_panel, "SHADOW")}
+    {backdrop(slice_panel, "SLICE")}
+    <g id="shadow">{shadow(solid, frame.pose, cut)}</g>
+    <g id="slice">{faces(slice_panel, cut.patches)}{wires(slice_panel, cut)}</g>
+    {gauge(solid, frame.pose)}
+    {swatches(solid, cut.patches)}
+    <g id="caption" text-anchor="middle">{caption(frame.census)}</g>
+    </svg>
+
+    """
+  svg.xml()
+}
+
+fn backdrop(panel: Panel, label: Str) -> Html {
+  """
+    <rect x="{panel.x - 281}" y="58" width="562" height="570" rx="14" fill="#fffdf9"/>
+    <text x="{panel.x - 261}" y="86" font-size="13" letter-spacing="2" fill="#6b7183">{label}</text>
+    """
+}
+
+// The slice is cast along with the solid, to show where in it the cut is.
+fn shadow(solid: Polytope, pose: Pose, cut: Sketch) -> Html {
+  outline = wires(shadow_panel, sketch.of_shadow(solid, pose))
+  if cut.dots.is_empty() { return outline }
+
+  inset = Panel { ..shadow_panel, scale: shadow_panel.scale * sketch.magnification(-pose.position) }
+  "<g opacity='0.6'>{faces(inset, cut.patches)}</g>{outline}"
+}
+
+// Faces aren't shaded, so that each has exactly its cell's color.
+fn faces(panel: Panel, patches: [Patch]) -> Html {
+  var polygons = List<Html>()
+  for patch in patches {
+    if patch.is_hidden { continue }
+    points = patch.outline.map(spot => panel.point(spot)).join(" ")
+    polygons.push("<polygon points='{points}' fill='{palette.of_cell(patch.cell)}'/>\n")
+  }
+
+  Html.join(polygons)
+}
+
+fn wires(panel: Panel, drawing: Sketch) -> Html {
+  // A crowded drawing gets a finer pen.
+  width = (12 / F64(max(drawing.lines.size, 30)).sqrt()).max_ignoring_nan(0.7)
+  hidden = path(panel, drawing.lines.filter(line => line.is_hidden))
+  in_view = path(panel, drawing.lines.filter(line => not line.is_hidden))
+
+  var dots = List<Html>()
+  if drawing.dots.size <= max_dots {
+    for dot in drawing.dots {
+      (x, y) = panel.place(dot)
+      dots.push("<circle cx='{x}' cy='{y}' r='{(width * 1.5).round_to(2)}'/>")
+    }
+  }
+
+  """
+    <path d="{hidden}" fill="none" stroke="#1f2637" stroke-width="{(width * 0.6).round_to(2)}" stroke-opacity="0.55" stroke-dasharray="5 5"/>
+    <path d="{in_view}" fill="none" stroke="#1f2637" stroke-width="{width.round_to(2)}"/>
+    {dots}
+    """
+}
+
+fn path(panel: Panel, lines: [Line]) -> Text {
+  lines.map(line => "M{panel.point(line.from)}L{panel.point(line.to)}").join("")
+}
+
+fn Panel.place(self, spot: Spot) -> (F64, F64) {
+  ((@x + spot.x * @scale).round_to(2), (@y - spot.y * @scale).round_to(2))
+}
+
+fn Panel.point(self, spot: Spot) -> Text {
+  (x, y) = @place(spot)
+  "{x},{y}"
+}
+
+// Shows the stretch of the w axis that the solid covers, with our space marked in the middle.
+fn gauge(solid: Polytope, pose: Pose) -> Html {
+  var low = F64.infinity(), high = -F64.infinity()
+  for corner in solid.corners {
+    w = pose.place(corner).w
+    (low, high) = (min(low, w), max(high, w))
+  }
+
+  // The track runs from -2 to 2, and what's beyond is cut off.
+  (left, right) = (305 + 130 * low.clamp(-2, 2), 305 + 130 * high.clamp(-2, 2))
+  """
+    <rect x="45" y="588" width="520" height="10" fill="#ece8df"/>
+    <rect x="{left.round_to(2)}" y="588" width="{(right - left).round_to(2)}" height="10" fill="#8792ad"/>
+    <rect x="304" y="582" width="2" height="22" fill="#c8442f"/>
+    <g font-size="12" fill="#6b7183"><text x="45" y="617">−w</text><text x="305" y="617" text-anchor="middle">our space</text><text x="565" y="617" text-anchor="end">+w</text></g>
+    """
+}
+
+// Gives each cell a fixed slot, which is filled while the cell has a face in the slice.
+fn swatches(solid: Polytope, patches: [Patch]) -> Html {
+  slot = 520 / F64(solid.cells.size)
+  var filled = List<Html>()
+  for patch in patches {
+    x = (635 + slot * F64(patch.cell)).round_to(3)
+    filled.push(
+      "<rect x='{x}' y='585' width='{slot.round_to(3)}' height='16' fill='{palette.of_cell(patch.cell)}'/>"
+    )
+  }
+
+  """
+    <rect x="635" y="588" width="520" height="10" fill="#ece8df"/>{filled}
+    <text x="895" y="617" font-size="12" fill="#6b7183" text-anchor="middle">the cells that give the slice its faces</text>
+    """
+}
+
+fn caption(census: Census) -> Html {
+  name: Html = "<text x='600' y='674' font-size='34' font-weight='bold'>{census.name()}</text>"
+  if census.corners == 0 { return name }
+  if not census.is_solid() {
+    return "{name}<text x='600' y='706' font-size='19'>{census.totals()}</text>"
+  }
+
+  (corners, edges, faces) = (census.corners, census.edges, census.face_sides.size)
+  face_types = census.face_list()
+  size = min(19, 2200 / face_types.size)  // A long list shrinks to fit the page.
+  """
+    {name}
+    <text x="600" y="706" font-size="{size}">{face_types}</text>
+    <text x="600" y="736" font-size="17" fill="#565d70">{corners} corners − {edges} edges + {faces} faces = {corners - edges + faces}</text>
+    """
+}

@@ -1,8 +1,10 @@
-// The command line. Only this module reads or writes anything.
+// The command line.
 import cli
 import io
 import system
 import ./census
+import ./frames
+import ./picture { Frame }
 import ./script { Step }
 import ./slice
 import ./solids { Solid }
@@ -12,7 +14,7 @@ import ./timeline
 const tour = "aim corner; pass; aim cell; travel to 0; turn xw 90 and turn yw 180 over 48"
 
 // Turns a four-dimensional solid and carries it through our space, naming each shape that its slice
-// becomes.
+// becomes. Each frame is saved as SVG, with the solid's shadow beside the slice.
 //
 // SOLID is tesseract (the default), 5-cell, 16-cell, 24-cell, 120-cell or 600-cell. Or combine two
 // polygons by their numbers of sides: 3x5 is a duoprism, and 3+5 is a duopyramid.
@@ -28,56 +30,84 @@ data Options {
   solid: Text = "tesseract",
   script: cli.File?,  // read the script from this file
   steps: Text?,       // or give the script itself
+  out: cli.File?,     // save the frames here, and not in ./frames
+  dry_run: Bool,      // only name the shapes, and save nothing
 } where script is none or steps is none, "give --script or --do, but not both"
 
 Options is cli.Cli {
-  solid as "SOLID", script as "-s --script FILE", steps as "-d --do STEPS"
+  solid as "SOLID",
+  script as "-s --script FILE",
+  steps as "-d --do STEPS",
+  out as "-o --out FOLDER",
+  dry_run as "-n --dry-run"
 }
 
-// Each holds the message for the user.
-type Failure = bad_input(Text)
+type BadInput { message: Text }
 
 fn choose_solid(name: Str) -> Solid {
   solids.parse(name) else {
     titles = solids.Regular.all.map(regular => regular.title).join(", ")
-    fail Failure.bad_input(
-      "there's no solid called \"{name}\". Try {titles}, or two polygons with 3 to {solids.max_sides} sides, as in 3x5 or 3+5"
-    )
+    fail BadInput {
+      message: "there's no solid called \"{name}\". Try {titles}, or two polygons with 3 to {solids.max_sides} sides, as in 3x5 or 3+5",
+    }
   }
 }
 
 fn read_script(options: Options) -> List<Step> {
   source: Text = match options.script {
-    some(file) => io.read_text(file.path()) catch e { fail Failure.bad_input("{e}") }
+    some(file) => io.read_text(file.path()) catch e { fail BadInput { message: "{e}" } }
     none => options.steps else tour
   }
 
   script.parse(source) catch mistake {
-    fail Failure.bad_input("line {mistake.line}, \"{mistake.step}\": {mistake.problem.message}")
+    fail BadInput { message: "line {mistake.line}, \"{mistake.step}\": {mistake.problem.message}" }
   }
 }
 
 fn run(options: Options) {
+  // No file is touched until the solid's name and the whole script have been accepted.
+  claim before film(_, _, _) { choose_solid returned _ and read_script returned _ }
+  claim never uses files except [read_script, film]
+
   choice = choose_solid(options.solid)
   steps = read_script(options)
+  folder: Path = options.out?.path() else "frames"
+  film(choice, steps, if options.dry_run { none } else { folder })
+}
+
+// Prints each new caption, and saves the frames if there's a folder.
+fn film(choice: Solid, steps: [Step], out: Path?) {
+  if out is some(folder) { io.make_folders(folder) }
   solid = choice.build()
   Console.print("{choice.title()}: {solid.summary()}")
 
   var story = Story()
   timeline.play(solid, steps, pose => {
-    if story.add_frame(census.of(slice.cut(solid, pose))) {
-      Console.print(
-        "frame {"{story.frame_count}".pad_start(4)}  {story.current().census.caption()}"
-      )
+    cut = slice.cut(solid, pose)
+    is_new_shape = story.add_frame(census.of(cut))
+    (number, counts) = (story.frame_count, story.current().census)
+    if is_new_shape {
+      Console.print("frame {"{number}".pad_start(4)}  {counts.caption()}")
+    }
+
+    if out is some(folder) {
+      frame = Frame { title: choice.title(), number, pose, slice: cut, census: counts }
+      frames.save(folder, number, picture.draw(solid, frame))
     }
   })
+
+  if out is some(folder) {
+    frames.remove_leftovers(folder, story.frame_count)
+    Console.print("saved {story.frame_count.with_noun("frame", "frames")} in {folder}")
+  }
 }
 
 fn main() -> u8 {
   options = cli.read<Options>("shadows") catch e { return cli.report(e) }
-  run(options) catch failure {
-    return match failure {
-      :bad_input(message) => io.report(2, "shadows: {system.unquoted_line(message)}")
+  run(options) catch e {
+    return match e {
+      BadInput(bad) => io.report(2, "shadows: {system.unquoted_line(bad.message)}")
+      io.Error(reason) => io.report(1, "shadows: the frames weren't all saved: {reason}")
     }
   }
 

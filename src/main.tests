@@ -1,5 +1,5 @@
 // These tests run the real main on a simulated machine.
-import server/scenarios { CommandResult, run_command }
+import server/scenarios { CommandResult, read_file, run_command, write_file }
 
 fn with_tool(scene: fn()) {
   files = [("pass.txt", "aim corner\npass over 8\n"), ("bad.txt", "hold 1\nturn xq 5\n")]
@@ -22,13 +22,14 @@ const corner_first = """
 
 test "names each shape of a tesseract that passes corner first" with scenarios {
   with_tool(() => {
-    expect run_command("--script pass.txt") == CommandResult { stdout: corner_first }
+    expect run_command("--dry-run --script pass.txt") == CommandResult { stdout: corner_first }
+    expect read_file("frames/frame-00001.svg") is none
   })
 }
 
 test "a slice that only stretches keeps its caption" with scenarios {
   with_tool(() => {
-    expect run_command("4x4 --do 'turn xw 360 over 40'").stdout.lines()[1..]
+    expect run_command("4x4 -n --do 'turn xw 360 over 40'").stdout.lines()[1..]
       == ["frame    1  cuboid: 8 corners, 12 edges, 6 faces (6 quadrilaterals)"]
   })
 }
@@ -43,5 +44,37 @@ test "a mistake is explained" with scenarios {
   with_tool(() => {
     result = run_command(arguments)
     expect result.exit_code == 2 and result.stdout == "" and result.stderr.contains(message)
+    expect read_file("frames/frame-00001.svg") is none
+  })
+}
+
+test "each saved frame has the caption that was last printed" with scenarios {
+  with_tool(() => {
+    expect run_command("-s pass.txt")
+      == CommandResult { stdout: "{corner_first}saved 11 frames in frames\n" }
+    var caption = ""
+    for number in 1..=11 {
+      if corner_first.cut_text(" {number}  ").1 is some(rest) { caption = rest.cut('\n').0 }
+      svg = read_file("frames/{frames.file_name(number)}") else panic("the frame is saved")
+      expect svg.contains("<title>{caption}</title>") and svg.contains(">{caption.cut(':').0}<")
+    }
+  })
+}
+
+test "a shorter run removes the longer one's last frames, and nothing else" with scenarios {
+  with_tool(() => {
+    expect run_command("-o film -s pass.txt").exit_code == 0
+    write_file("film/frame-9.svg", "mine")
+    expect run_command("-o film --do 'hold 2'").exit_code == 0
+    expect read_file("film/frame-00002.svg") is some(svg) and svg.contains(">cuboid<")
+    expect read_file("film/frame-00003.svg") is none
+    expect read_file("film/frame-9.svg") == "mine"
+  })
+}
+
+test "a folder that can't be made is reported" with scenarios {
+  with_tool(() => {
+    result = run_command("-o pass.txt")
+    expect result.exit_code == 1 and result.stderr.contains("the frames weren't all saved")
   })
 }

@@ -82,7 +82,7 @@ fn wires(panel: Panel, drawing: Sketch) -> Html {
   }
 
   """
-    <path d="{hidden}" fill="none" stroke="#1f2637" stroke-width="{(width * 0.6).round_to(2)}" stroke-opacity="0.55" stroke-dasharray="5 5"/>
+    <path d="{hidden}" fill="none" stroke="#1f2637" stroke-width="{(width * 0.7).round_to(2)}" stroke-opacity="0.65" stroke-dasharray="5 5"/>
     <path d="{in_view}" fill="none" stroke="#1f2637" stroke-width="{width.round_to(2)}"/>
     {dots}
     """

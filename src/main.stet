@@ -3,6 +3,7 @@ import cli
 import io
 import system
 import ./census
+import ./flipbook
 import ./frames
 import ./picture { Frame }
 import ./script { Step }
@@ -98,7 +99,9 @@ fn film(choice: Solid, steps: [Step], out: Path?) {
 
   if out is some(folder) {
     frames.remove_leftovers(folder, story.frame_count)
-    Console.print("saved {story.frame_count.with_noun("frame", "frames")} in {folder}")
+    page: Path = "{folder}/{flipbook.file_name}"
+    io.save(page, flipbook.page(choice.title(), story), durable: false)
+    Console.print("saved {story.frame_count.with_noun("frame", "frames")}; to watch, open {page}")
   }
 }
 

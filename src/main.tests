@@ -50,8 +50,10 @@ test "a mistake is explained" with scenarios {
 
 test "each saved frame has the caption that was last printed" with scenarios {
   with_tool(() => {
-    expect run_command("-s pass.txt")
-      == CommandResult { stdout: "{corner_first}saved 11 frames in frames\n" }
+    expect run_command("-s pass.txt") == CommandResult {
+      stdout: "{corner_first}saved 11 frames; to watch, open frames/flipbook.html\n",
+    }
+
     var caption = ""
     for number in 1..=11 {
       if corner_first.cut_text(" {number}  ").1 is some(rest) { caption = rest.cut('\n').0 }
@@ -76,5 +78,14 @@ test "a folder that can't be made is reported" with scenarios {
   with_tool(() => {
     result = run_command("-o pass.txt")
     expect result.exit_code == 1 and result.stderr.contains("the frames weren't all saved")
+  })
+}
+
+test "the flipbook covers every frame, and lists each shape" with scenarios {
+  with_tool(() => {
+    expect run_command("-s pass.txt").exit_code == 0
+    page = read_file("frames/flipbook.html") else panic("the flipbook is saved")
+    expect page.contains("max=\"11\"") and page.count("<li ") == 9
+    expect page.contains("<button value='6'>octahedron: ")
   })
 }

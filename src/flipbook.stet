@@ -1,0 +1,33 @@
+// A web page that plays the frames saved beside it, and lists the slice's shapes.
+import markup
+import ./story { Story }
+
+pub const file_name = "flipbook.html"
+
+// The page's style and script. The script names frames as `frames.file_name` does.
+const player: Html = embed "flipbook.html"
+
+pub fn page(title: Str, story: Story) -> Text {
+  var chapters = List<Html>()
+  for chapter in story.chapters {
+    number = chapter.first_frame
+    chapters.push(
+      "<li value='{number}'><button value='{number}'>{chapter.census.caption()}</button></li>\n"
+    )
+  }
+
+  html: Html = """
+    <!doctype html>
+    <html lang="en">
+    <meta charset="utf-8">
+    <meta name="viewport" content="width=device-width, initial-scale=1">
+    <title>{title}</title>
+    <img id="picture" alt="The solid's shadow beside its slice">
+    <nav><button id="play">Pause</button><input id="frame" type="range" aria-label="Frame" min="1" max="{story.frame_count}"></nav>
+    <ol>{chapters}</ol>
+    {player}
+    </html>
+
+    """
+  html.into_text()
+}

@@ -126,3 +126,19 @@ test "a slice closes when corners are only a hair away" (
     expect shell.faces.count(face => face.corners.has(index)) >= 3
   }
 }
+
+fn parent_cells(solid: Polytope, pose: Pose) -> List<Int> {
+  :solid(shell) = cut(solid, pose) else panic("the slice is solid")
+  shell.faces.map(face => face.cell).sorted()
+}
+
+test "a face that lies between two cells belongs to the one on the +w side" {
+  solid = Solid.regular(:sixteen_cell).build()
+  parents = parent_cells(solid, Pose())
+  expect parents.size == 8 and parents.all(cell => solid.cells[cell].normal.w > 0)
+}
+
+test "a cell that lies in our space shows the cells that are about to be cut" {
+  solid = Solid.regular(:tesseract).build()
+  expect parent_cells(solid, Pose().moved_to(each(-0.5, 0.5))) == parent_cells(solid, Pose())
+}

@@ -18,8 +18,25 @@ expect_text() {
   grep -qF -- "$2" "$1" || { echo "expected '$2' in $1, but got: $(cat "$1")"; exit 1; }
 }
 
-expect_exit 0 "$PROGRAM" 24-cell
-expect_text out '24 corners, 96 edges, 96 faces, 24 cells'
+# With no arguments, it saves the tour of the tesseract.
+expect_exit 0 "$PROGRAM"
+expect_text out 'saved 99 frames'
+expect_text frames/frame-00026.svg '>octahedron<'
+expect_text frames/flipbook.html 'max="99"'
+
+# A lopsided pass of the largest regular solid stops at each of its 600 corners.
+printf 'turn xw 17 and turn yw 29 and turn zw 41\npass over 1\n' > lopsided.txt
+expect_exit 0 "$PROGRAM" 120-cell --script lopsided.txt --out deep/film
+expect_text out 'saved 1,201 frames'
+
+expect_exit 0 "$PROGRAM" 1000x1000 --do 'turn xw 20 and turn yw 33' --out deep/film
+expect_text out '1000000 corners, 2000000 edges, 1002000 faces, 2000 cells'
+expect_text deep/film/frame-00001.svg ' faces = 2<'
+test "$(ls deep/film | wc -l)" -eq 2
+
+expect_exit 2 "$PROGRAM" --do 'turn xq 5' --out never
+expect_text err 'a plane is one of'
+test ! -e never
 
 expect_exit 0 "$PROGRAM" --help
 expect_text out usage

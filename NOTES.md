@@ -19,3 +19,18 @@
 4. Each face has its parent cell's color, and a cell has the same color in every frame.
 5. An edge is dashed if it's hidden, and only then.
 6. A mistake in the command or the script is reported before any file is touched.
+
+## Other rules
+- A name comes from the counts alone. So "truncated octahedron" means 6 quadrilaterals and 8
+  hexagons, however they're shaped or arranged. Counts with no well-known name are named by the
+  number of faces.
+- The shadow is cast by a light that travels with the solid, on its +w side, so only turns change it.
+  It's drawn as an opaque solid, with the edges inside it dashed too. A paler copy of the slice shows
+  where in it the cut is.
+- A corner within 1e-12 of our space is in it. If another corner then misses by less than 1e-6, the
+  cut is moved by at most 1e-7 to clear them all, and that instant's own shape isn't shown.
+- A polygon has at most 1000 sides, since a rounder one comes too near those tolerances.
+- Turns that are joined by `and` apply in the order written, each by the same fraction of its angle.
+- A step's first frame is already one frame into its motion, so a full turn loops with no repeat.
+- `pass` starts just outside our space, wherever the solid was, and leaves it just beyond.
+- With more than 600 cells, two may share a color.

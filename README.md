@@ -1,3 +1,70 @@
 # Shadows From Four Dimensions
 
-A command that turns and slices four-dimensional solids. SPEC.md says what it will do.
+Turns a four-dimensional solid and carries it through ordinary space. Each SVG frame shows the
+solid's shadow beside its three-dimensional slice, with hidden edges dashed, the faces counted and
+the shape named. A face has the color of the cell that it was cut from.
+
+    stet release -o out/shadows
+    out/shadows
+
+That saves a tour of the tesseract in frames/. Open frames/flipbook.html in a browser to watch it.
+The command also prints each new shape:
+
+    $ out/shadows tesseract --do 'aim corner; pass over 8' --dry-run
+    tesseract: 16 corners, 32 edges, 24 faces, 8 cells
+    frame    1  nothing
+    frame    2  point: 1 corner, 0 edges, 0 faces
+    frame    3  tetrahedron: 4 corners, 6 edges, 4 faces (4 triangles)
+    frame    5  truncated tetrahedron: 12 corners, 18 edges, 8 faces (4 triangles, 4 hexagons)
+    frame    6  octahedron: 6 corners, 12 edges, 8 faces (8 triangles)
+    frame    7  truncated tetrahedron: 12 corners, 18 edges, 8 faces (4 triangles, 4 hexagons)
+    frame    8  tetrahedron: 4 corners, 6 edges, 4 faces (4 triangles)
+    frame   10  point: 1 corner, 0 edges, 0 faces
+    frame   11  nothing
+
+## Solids
+Pick `5-cell`, `tesseract`, `16-cell`, `24-cell`, `120-cell` or `600-cell`. Or combine two regular
+polygons of 3 to 1000 sides: `3x5` is the duoprism of a triangle and a pentagon, and `3+5` is their
+duopyramid.
+
+    out/shadows 120-cell --do 'aim cell; pass over 120' --out frames/120-cell
+    out/shadows 3x5 --do 'travel to -1; turn xw 180 and turn yz 90 and travel to 1 over 90'
+
+## Scripts
+Give a script with `--do`, or in a file with `--script FILE`. Each step has a line, or ends with `;`,
+and `#` begins a comment. Our space is where w is 0. The solid has radius 1, and starts centered there.
+
+| Step | What it does |
+|-|-|
+| `turn xw 90 over 24` | Turns by 90° in 24 frames, carrying x toward w. The planes are xy, xz, xw, yz, yw and zw. |
+| `travel to 0.5 over 24` | Moves the solid's center along w. |
+| `turn xw 90 and travel to 1 over 24` | Does both at once. Any number of turns can be joined. |
+| `turn xw 90` | With no `over`, a turn or a travel happens between frames. |
+| `aim corner` | Forgets earlier turns, and points a `corner`, `edge`, `face` or `cell` along +w. |
+| `pass over 48`, or `pass` | Goes right through our space, toward +w, in at least that many frames. It adds one wherever a corner arrives, to catch shapes that last only an instant. |
+| `hold 12` | Stays still. |
+
+If a script ends with `aim` or a step with no `over`, such as `turn xw 90`, the result is drawn as one last frame.
+
+A run replaces the folder's flipbook.html and its frame-00001.svg, frame-00002.svg and so on, and
+removes any later frames that a longer run left. It exits with 2 for a mistake in the command or the
+script, and with 1 if it can't save.
+
+## How far to trust it
+**Checked on every slice.** A solid slice is closed: each side of a face meets exactly one other, and
+corners minus edges plus faces is two. It's proved that no slice gets past this check otherwise. One
+that failed would stop the program. That none does fail is only tested.
+
+**Proved.**
+- Two solid slices with as many corners, edges and faces of each type get the same caption.
+- A new entry begins in the list of shapes exactly when a frame's counts differ from the last frame's.
+- Nothing is saved or removed until the solid's name and the whole script have been accepted.
+
+**Only tested.**
+- The solids' edges, faces and cells, and the turns and travel.
+- That the slice is the real one, against a plain version, even with corners exactly in our space.
+- Which edges are dashed, against a brute-force hull, and each face's color, against a cast ray.
+- The shapes' names, that different counts give different captions, and that the caption which is
+  printed is the one that's drawn.
+
+The flipbook's script has no automatic test.

@@ -44,7 +44,7 @@ and `#` begins a comment. Our space is where w is 0. The solid has radius 1, and
 | `pass over 48`, or `pass` | Goes right through our space, toward +w, in at least that many frames. It adds one wherever a corner arrives, to catch shapes that last only an instant. |
 | `hold 12` | Stays still. |
 
-If a script ends with `aim` or a step with no `over`, such as `turn xw 90`, the result is drawn as one last frame.
+If a script ends with `aim`, or a turn or travel with no `over`, the result is drawn as a last frame.
 
 A run replaces the folder's flipbook.html and its frame-00001.svg, frame-00002.svg and so on, and
 removes any later frames that a longer run left. It exits with 2 for a mistake in the command or the

@@ -27,6 +27,11 @@ pub fn edge(a: Int, b: Int) -> Edge { (min(a, b), max(a, b)) }
 
 // Returns each corner of a polygon with the one that follows it.
 pub fn sides(ring: [Int]) -> List<(Int, Int)> {
+  // The check that a slice is closed depends on this leaving out no side.
+  claim result.size == ring.size
+  claim every at in 1..ring.size { result[at - 1] == (ring[at - 1], ring[at]) }
+  claim if ring.size > 0 { result[ring.size - 1] == (ring[ring.size - 1], ring[0]) }
+
   List.filled_by(ring.size, at => (ring[at], ring[(at + 1) % ring.size]))
 }
 

@@ -10,8 +10,9 @@
   they keep as the solid moves further in.
 
 ## Rules that must always hold
-1. Every solid slice is closed: each edge joins exactly two faces, and corners minus edges plus
-   faces is two.
+1. Every solid slice is closed and in one piece: each edge joins exactly two faces, each face has
+   three different corners or more, the faces use exactly the slice's corners, and corners minus
+   edges plus faces is two.
 2. The slice is the real one, even at the instant when a corner, an edge, a face or a whole cell
    lies in our space.
 3. The caption changes when the slice's count of corners, edges or face types changes, and at no

@@ -1,8 +1,10 @@
 import vectors
 
+fn facets(rings: [List<Int>]) -> List<Facet> { rings.map(ring => Facet { cell: 0, corners: ring }) }
+
 fn closes(corner_count: Size, rings: [List<Int>]) -> Bool {
   corners: List<Vec3> = List.filled(corner_count, vectors.Vec3.zero<F64>())
-  Shell.close(corners, rings.map(ring => Facet { cell: 0, corners: ring })) is not none
+  Shell.close(corners, facets(rings)) is not none
 }
 
 const tetrahedron: List<List<Int>> = [[0, 1, 2], [0, 3, 1], [1, 3, 2], [2, 3, 0]]
@@ -34,4 +36,32 @@ test "the faces have to use the slice's corners, and no others" {
   } else {
     corner
   })))
+}
+
+// A ring-shaped surface on the nine corners from `first` on, which totals zero.
+fn torus(first: Int) -> List<List<Int>> {
+  List.filled_by(
+    9,
+    at => [(0, 0), (0, 1), (1, 1), (1, 0)].map(
+      ((down, along)) => first + (at / 3 + down) % 3 * 3 + (at + along) % 3
+    ),
+  )
+}
+
+test "two pieces are refused even if they total two" {
+  beside_a_ring = tetrahedron + torus(4)
+  expect sides_pair_up(all_sides(facets(beside_a_ring)))
+  expect not closes(13, beside_a_ring)
+  expect not closes(13, beside_a_ring.reversed())
+}
+
+// Has its poles at corners 0 and 1, and its equator on the three corners from `first` on.
+fn bipyramid(first: Int) -> List<List<Int>> {
+  polytope.sides([first, first + 1, first + 2])
+    .flat_map(((from, to)) => [[0, from, to], [1, to, from]])
+}
+
+test "two solids that only touch at corners are refused, though they total two" {
+  expect closes(5, bipyramid(2))
+  expect not closes(8, bipyramid(2) + bipyramid(5))
 }

@@ -1,5 +1,6 @@
 import ./pose { Part, Plane }
 import ./solids { Regular, Solid }
+import ./space
 
 fn outline(slice: Slice) -> Text {
   match slice {
@@ -29,31 +30,105 @@ test "the tesseract's well-known slices" {
   expect outline(cut(tesseract, Pose().aimed(tesseract, part).moved_to(position))) == expected
 }
 
-// Finds the slice's corners with no use of faces or cells.
-fn plain_corners(solid: Polytope, pose: Pose) -> List<Vec3> {
-  placed = solid.corners.map(corner => pose.place(corner))
-  var corners = placed.filter(corner => corner.w.abs() < 1e-12).map(corner => corner.xyz())
-  for (from, to) in solid.edges {
-    (a, b) = (placed[from], placed[to])
-    if min(a.w, b.w) < -1e-12 and max(a.w, b.w) > 1e-12 {
-      corners.push((a.scale(b.w) - b.scale(a.w)).scale(1 / (b.w - a.w)).xyz())
+// A corner of the real slice, on the solid's edge from `from` to `to`. They're equal for a corner
+// of the solid itself.
+data Mark { from: Int, to: Int, point: Vec3 }
+
+// The real slice, which is found with no stitching. Its edges and faces hold indexes of `marks`.
+data PlainSlice { marks: List<Mark>, edges: Set<Edge>, face_of_cell: Map<Int, Set<Int>> }
+
+fn plain_slice(solid: Polytope, pose: Pose, level: F64) -> PlainSlice {
+  placed = solid.corners.map(corner => pose.place(corner) - space.vec4(0, 0, 0, level))
+  var marks = List<Mark>()
+  for index, corner in placed {
+    if corner.w.abs() <= 1e-12 {
+      marks.push(Mark { from: index, to: index, point: corner.xyz() })
     }
   }
 
-  corners
+  for (from, to) in solid.edges {
+    (a, b) = (placed[from], placed[to])
+    if min(a.w, b.w) < -1e-12 and max(a.w, b.w) > 1e-12 {
+      marks.push(Mark {
+        from,
+        to,
+        point: (a.scale(b.w) - b.scale(a.w)).scale(1 / (b.w - a.w)).xyz(),
+      })
+    }
+  }
+
+  // An edge of the slice is a whole edge of the solid, or the cut across a face.
+  var edges = Set<Edge>()
+  for part in solid.edges.map(((from, to)) => List.filled(1, from) + [to])
+      + solid.faces.map(face => face.corners) {
+    if marks_in(part, marks) is [from, to] { edges.add((from, to)) }
+  }
+
+  // Only a cell that reaches the +w side gives a face, unless there's no such cell.
+  side: F64 = if placed.any(corner => corner.w > 1e-12) { 1 } else { -1 }
+  var face_of_cell = Map<Int, Set<Int>>()
+  for index, cell in solid.cells {
+    face = marks_in(cell.corners, marks)
+    if face.size >= 3 and cell.corners.any(corner => placed[corner].w * side > 1e-12) {
+      face_of_cell[index] = Set.of(face)
+    }
+  }
+
+  PlainSlice { marks, edges, face_of_cell }
+}
+
+// Returns the marks that are on the edge, face or cell with these corners, in rising order.
+fn marks_in(part: [Int], marks: [Mark]) -> List<Int> {
+  corners = Set.of(part)
+  var found = List<Int>()
+  for index, mark in marks {
+    if corners.has(mark.from) and corners.has(mark.to) { found.push(index) }
+  }
+
+  found
+}
+
+// Pairs each point with the mark that it's at, one to one.
+fn match_marks(points: [Vec3], marks: [Mark]) -> List<Int> {
+  expect points.size == marks.size
+  var matches = List<Int>()
+  for point in points {
+    nearest = marks.find_min_by(mark => (mark.point - point).length_squared())
+      else panic("there's a mark for each point")
+    expect (marks[nearest].point - point).length() < 1e-14
+    matches.push(nearest)
+  }
+
+  expect Set.of(matches).size == marks.size
+  matches
+}
+
+// The slice has the real one's corners, edges and faces, and each face has the right cell.
+fn expect_same_slice(slice: Slice, plain: PlainSlice) {
+  match slice {
+    :nothing => expect plain.marks.is_empty()
+    :point(point) => _ = match_marks([point], plain.marks)
+    :segment(from, to) => _ = match_marks([from, to], plain.marks)
+    :polygon(shell) | :solid(shell) => {
+      mark_of = match_marks(shell.corners, plain.marks)
+      expect Set.of(shell.edges.map(((from, to)) => polytope.edge(mark_of[from], mark_of[to])))
+        == plain.edges
+      expect shell.faces.size == plain.face_of_cell.size
+      expect Map.of(
+        shell.faces,
+        face => (face.cell, Set.of(face.corners.map(corner => mark_of[corner]))),
+      ) == plain.face_of_cell
+      expect (slice is :polygon(_))
+        == plain.face_of_cell.all((_, face) => face.size == plain.marks.size)
+    }
+  }
 }
 
 fn expect_true_slice(solid: Polytope, pose: Pose) {
-  expected = plain_corners(solid, pose)
-  match cut(solid, pose) {
-    :nothing => expect expected.size == 0
-    :point(_) => expect expected.size == 1
-    :segment(_, _) => expect expected.size == 2
-    :polygon(shell) | :solid(shell) => {
-      expect shell.corners.size == expected.size
-      expect expected.all(want => shell.corners.any(got => (got - want).length() < 1e-9))
-      for face in shell.faces { expect_in_parent_cell(solid, pose, shell, face) }
-    }
+  slice = cut(solid, pose)
+  expect_same_slice(slice, plain_slice(solid, pose, 0))
+  if slice is :polygon(shell) | :solid(shell) {
+    for face in shell.faces { expect_in_parent_cell(solid, pose, shell, face) }
   }
 }
 
@@ -104,26 +179,73 @@ test "a slice is right after any turns" (small: Small, turns: FewTurns, position
   expect_true_slice(small.build(), pose)
 }
 
-type Digits = Int where 3 <= it <= 14
-
-test "a slice closes when corners are only a hair away" (
-  small: Small,
-  part: Part,
-  turns: FewTurns,
-  digits: Digits,
-  corner: u8,
-) {
-  solid = small.build()
-  var pose = Pose().aimed(solid, part)
-  for (plane, steps) in turns {
-    pose = pose.turned(plane, F64(steps) * F64(10).powi(-digits))
+// Returns the w that the slice should be cut at. That's 0, unless NOTES.md lets the cut move. Then
+// any level will do that's near enough and clears every corner, so the code is asked for its own.
+fn allowed_level(solid: Polytope, pose: Pose) -> F64 {
+  heights = solid.corners.map(corner => pose.place(corner).w)
+  if heights.count(w => w.abs() <= 1e-12) is 0 or heights.all(w => not (1e-12 < w.abs() < 1e-6)) {
+    return 0
   }
 
-  height = pose.place(solid.corners[Int(corner) % solid.corners.size]).w
-  :solid(shell) = cut(solid, pose.moved_to(-height)) else return
+  level = choose_level(heights)
+  expect level.abs() <= 1e-7 and heights.all(w => (w - level).abs() > 1e-12)
+  level
+}
+
+// Moves the solid until one of its corners is at w = `miss`, and compares the slice there.
+fn expect_true_slice_near(solid: Polytope, turned: Pose, corner: Int, miss: F64) {
+  pose = turned.moved_to(miss - turned.rotate(solid.corners[corner]).w)
+  slice = cut(solid, pose)
+  expect_same_slice(slice, plain_slice(solid, pose, allowed_level(solid, pose)))
+
+  :solid(shell) = slice else return
   expect shell.corners.size - shell.edges.size + shell.faces.size == 2
   for index in 0..shell.corners.size {
     expect shell.faces.count(face => face.corners.has(index)) >= 3
+  }
+
+  // A sliver has no angles to measure, but no face may run clockwise by more than rounding error.
+  for face in shell.faces {
+    outward = pose.rotate(solid.cells[face.cell].normal).xyz()
+    turns = polytope.sides(face.corners)
+      .map(((from, to)) => shell.corners[from].cross(shell.corners[to]).dot(outward))
+    expect turns.sum() > -1e-14 * outward.length()
+  }
+}
+
+type Digits = Int where 3 <= it <= 14
+
+// A very small number, of any size from well below the tolerances to well above them.
+data Hair { steps: i8, digits: Digits }
+
+fn Hair.size(self) -> F64 { F64(@steps) * F64(10).powi(-@digits) }
+
+type FewHairs = List<(Plane, Hair)> where it.size <= 4
+
+test "a slice is right when corners are only a hair away" (
+  small: Small,
+  part: Part,
+  turns: FewHairs,
+  corner: u8,
+  miss: Hair,
+) {
+  solid = small.build()
+  var pose = Pose().aimed(solid, part)
+  for (plane, degrees) in turns { pose = pose.turned(plane, degrees.size()) }
+  for gap in [0, miss.size()] {
+    expect_true_slice_near(solid, pose, Int(corner) % solid.corners.size, gap)
+  }
+}
+
+test "a large solid's slice is right when it's tilted by a hair" {
+  solid = (solids.parse(
+    each("tesseract", "120-cell", "600-cell", "3x1000", "1000x3", "3+1000", "1000+3")
+  ) else panic("the name is known")).build()
+  part = each(Part.all)
+  for digits in [4, 6, 8, 10, 11] {
+    tilt = F64(10).powi(-digits)
+    pose = Pose().aimed(solid, part).turned(:xw, 3 * tilt).turned(:yw, 7 * tilt).turned(:zw, tilt)
+    for corner in [0, solid.corners.size / 2] { expect_true_slice_near(solid, pose, corner, 0) }
   }
 }
 

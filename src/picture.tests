@@ -1,4 +1,9 @@
+import ./optics { Scene }
+import ./polytope { Edge }
+import ./pose { Part, Plane }
 import ./solids { Solid }
+import ./space { Vec3 }
+import ./svg { Element, Point }
 
 fn drawn(solid: Polytope, pose: Pose) -> Text {
   cut = slice.cut(solid, pose)
@@ -74,4 +79,111 @@ test "in every frame, a face is painted in the color of the cell that's seen the
       expect between(polygon, "fill='", "'") == "{palette.of_cell(cell)}"
     }
   }
+}
+
+// A slice's corners, and the edges between them.
+fn wireframe(cut: Slice) -> (List<Vec3>, List<Edge>) {
+  match cut {
+    :nothing => ([], [])
+    :point(point) => ([point], [])
+    :segment(from, to) => ([from, to], [(0, 1)])
+    :polygon(shell) | :solid(shell) => (shell.corners, shell.edges)
+  }
+}
+
+// A line's two ends in rising order, and whether it's dashed.
+type Stroke = (Point, Point, Bool)
+
+fn stroke(from: Point, to: Point, is_dashed: Bool) -> Stroke {
+  (min(from, to), max(from, to), is_dashed)
+}
+
+// The panel has each edge once, dashed if its middle is covered, and a dot on each corner unless
+// they're too many.
+fn expect_wires(
+  page: [Element],
+  id: Str,
+  corners: [Vec3],
+  edges: [Edge],
+  place: fn(Vec3) -> Point,
+  is_covered: fn(Vec3) -> Bool,
+) {
+  paths = svg.in_group(page, id, "path")
+  expect paths.all(path => path.get("stroke") == "#1f2637" and path.number("stroke-width") > 0.4)
+  strokes = paths.flat_map(
+    path => path.lines()
+      .map(((from, to)) => stroke(from, to, path.get("stroke-dasharray") is not none))
+  )
+  expected = edges.map(
+    ((from, to)) => stroke(
+      place(corners[from]),
+      place(corners[to]),
+      is_covered(corners[from].mix(corners[to], 0.5)),
+    )
+  )
+  expect strokes.sorted() == expected.sorted()
+
+  dots = svg.in_group(page, id, "circle").map(dot => svg.point(dot.number("cx"), dot.number("cy")))
+  expect dots.sorted() == if corners.size <= 64 { corners.map(place).sorted() } else { [] }
+}
+
+fn expect_true_frame(solid: Polytope, pose: Pose) {
+  (page, scene, cut) =
+    (svg.elements(drawn(solid, pose)), Scene(solid, pose), slice.cut(solid, pose))
+
+  shadow_corners = solid.corners.map(corner => scene.shadow_of(pose.place(corner)))
+  expect_wires(
+    page,
+    "shadow",
+    shadow_corners,
+    solid.edges,
+    optics.on_shadow_panel,
+    point => scene.shadow_covers(point),
+  )
+
+  (corners, edges) = wireframe(cut)
+  expect_wires(
+    page,
+    "slice",
+    corners,
+    edges,
+    optics.on_slice_panel,
+    point => scene.slice_covers(point),
+  )
+}
+
+fn named(name: Str) -> Polytope { (solids.parse(name) else panic("the name is known")).build() }
+
+test "a frame is right at every height where corners lie in our space" {
+  solid = named(each("5-cell", "tesseract", "16-cell", "24-cell", "3x5", "6x8", "4+7"))
+  pose = Pose().aimed(solid, each(Part.all))
+  heights = solid.corners.map(corner => pose.place(corner).w).sorted_by(w => w)
+  for level in heights.chunks_by(w => (w * 1e6).round()) {
+    expect_true_frame(solid, pose.moved_to(-level[0]))
+  }
+}
+
+test "a large solid's frame is right" {
+  solid = named(each("120-cell", "600-cell", "24x31", "19+26", "3x300", "300+3"))
+  lopsided = Pose().turned(:xw, 17).turned(:yw, 29).turned(:zw, 41).turned(:xy, 11)
+  expect_true_frame(
+    solid,
+    each(Pose(), lopsided.moved_to(-0.3), lopsided.turned(:yw, 100).moved_to(0.55)),
+  )
+}
+
+type Sides = Int where 3 <= it <= 12
+type FewTurns = List<(Plane, i8)> where it.size <= 4
+
+test "a frame is right after any turns and travel" (
+  p: Sides,
+  q: Sides,
+  is_prism: Bool,
+  turns: FewTurns,
+  position: i8,
+) {
+  solid = (if is_prism { Solid.duoprism(p, q) } else { Solid.duopyramid(p, q) }).build()
+  var pose = Pose().moved_to(F64(position) / 120)
+  for (plane, steps) in turns { pose = pose.turned(plane, F64(steps) * 7.5) }
+  expect_true_frame(solid, pose)
 }

@@ -26,8 +26,8 @@
   hexagons, however they're shaped or arranged. Counts with no well-known name are named by the
   number of faces.
 - The shadow is cast by a light that travels with the solid, on its +w side, so only turns change it.
-  It's drawn as an opaque solid, with the edges inside it dashed too. A paler copy of the slice shows
-  where in it the cut is.
+  It's drawn as an opaque solid, with the edges inside it dashed too. A paler copy of the slice's
+  faces shows where in it the cut is.
 - A corner within 1e-12 of our space is in it. If another corner then misses by less than 1e-6, the
   cut is moved by at most 1e-7 to clear them all, and that instant's own shape isn't shown.
 - A polygon has at most 1000 sides, since a rounder one comes too near those tolerances.

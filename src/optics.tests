@@ -61,6 +61,16 @@ pub fn Scene.slice_covers(self, point: Vec3) -> Bool {
   @walls.all(wall => wall.is_level() or wall.normal.dot(in_front) < wall.limit)
 }
 
+// Returns the cell whose wall a ray from the camera enters by, on its way to this point. The ray is
+// a hair to the +w side, which settles a face that lies between two cells.
+pub fn Scene.cell_seen_at(self, point: Vec3) -> Int {
+  @walls.find_min_by(wall => {
+    slope = wall.normal.xyz().dot(toward_camera)
+    if slope <= 0 or wall.is_level() { return F64.infinity() }
+    (wall.limit - wall.normal.dot(at_w(point, 1e-11))) / slope
+  }) else panic("a solid has cells")
+}
+
 pub fn on_shadow_panel(point: Vec3) -> Point { on_page(point, center_x: 305, scale: 205) }
 pub fn on_slice_panel(point: Vec3) -> Point { on_page(point, center_x: 895, scale: 228) }
 

@@ -127,6 +127,49 @@ fn expect_wires(
   expect dots.sorted() == if corners.size <= 64 { corners.map(place).sorted() } else { [] }
 }
 
+// A face that the camera sees, and the cell that it's seen to be part of.
+data SeenFace { cell: Int, corners: List<Vec3> }
+
+fn seen_faces(scene: Scene, cut: Slice) -> List<SeenFace> {
+  rings = match cut {
+    :solid(shell) => shell.faces.map(face => face.corners.map(corner => shell.corners[corner]))
+    :polygon(shell) => [shell.faces[0].corners.map(corner => shell.corners[corner])]
+    :nothing | :point(_) | :segment(_, _) => []
+  }
+
+  rings.filter_map(corners => {
+    middle = corners[0].mix(corners[1], 0.5).mix(corners[2], 0.5)
+    if scene.slice_covers(middle) { return none }
+    SeenFace { cell: scene.cell_seen_at(middle), corners }
+  })
+}
+
+// A polygon's color and sides, which don't depend on where its outline starts or which way it runs.
+fn painted(color: Text?, outline: [Point]) -> (Text, List<Stroke>) {
+  sides =
+    List.filled_by(outline.size, at => stroke(outline[at], outline[(at + 1) % outline.size], false))
+  (color else "no color", sides.sorted())
+}
+
+// The panel has each face once, in its cell's color, and none is painted over the edges.
+fn expect_faces(
+  page: [Element],
+  id: Str,
+  seen: [SeenFace],
+  opacity: Text?,
+  place: fn(Vec3) -> Point,
+) {
+  polygons = svg.in_group(page, id, "polygon")
+  expected = seen.map(face => painted("{palette.of_cell(face.cell)}", face.corners.map(place)))
+  expect polygons.map(polygon => painted(polygon.get("fill"), polygon.outline())).sorted()
+    == expected.sorted()
+  expect polygons.all(polygon => polygon.get("opacity") == opacity)
+
+  names = page.filter(element => element.get("id") == id).map(element => element.name)
+  first_path = names.find("path") else panic("a panel has edges")
+  expect not names[first_path..].has("polygon")
+}
+
 fn expect_true_frame(solid: Polytope, pose: Pose) {
   (page, scene, cut) =
     (svg.elements(drawn(solid, pose)), Scene(solid, pose), slice.cut(solid, pose))
@@ -149,6 +192,16 @@ fn expect_true_frame(solid: Polytope, pose: Pose) {
     edges,
     optics.on_slice_panel,
     point => scene.slice_covers(point),
+  )
+
+  seen = seen_faces(scene, cut)
+  expect_faces(page, "slice", seen, opacity: none, optics.on_slice_panel)
+  expect_faces(
+    page,
+    "shadow",
+    seen,
+    opacity: "0.6",
+    point => optics.on_shadow_panel(scene.shadow_of(optics.at_w(point, 0))),
   )
 }
 

@@ -49,6 +49,10 @@ pub fn Element.lines(self) -> List<(Point, Point)> {
   })
 }
 
+pub fn Element.outline(self) -> List<Point> {
+  (@get("points") else panic("a polygon has points")).words().map(word => read_point(word))
+}
+
 pub fn point(x: F64, y: F64) -> Point { (hundredths(x), hundredths(y)) }
 
 fn hundredths(pixels: F64) -> Int {

@@ -28,6 +28,9 @@
 - The shadow is cast by a light that travels with the solid, on its +w side, so only turns change it.
   It's drawn as an opaque solid, with the edges inside it dashed too. A paler copy of the slice's
   faces shows where in it the cut is.
+- The gauge under the shadow shows the stretch of w that the solid covers, cut off at -2 and 2.
+- The strip under the slice has a fixed slot for each cell, in the cell's color while it gives a
+  face, even a hidden one. A flat slice fills two, for its front and its back.
 - A corner within 1e-12 of our space is in it. If another corner then misses by less than 1e-6, the
   cut is moved by at most 1e-7 to clear them all, and that instant's own shape isn't shown.
 - A polygon has at most 1000 sides, since a rounder one comes too near those tolerances.

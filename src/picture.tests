@@ -170,6 +170,57 @@ fn expect_faces(
   expect not names[first_path..].has("polygon")
 }
 
+// Returns the bars under the drawing on one half of the page. The first is the track.
+fn bars(page: [Element], is_left: Bool) -> List<Element> {
+  page.filter(
+    bar => bar.name == "rect"
+      and bar.get("y") is not none
+      and bar.number("y") > 570
+      and (bar.number("x") < 600) == is_left
+  )
+}
+
+// Whether a bar covers this stretch of a track, where 0 is the track's left end and 1 its right.
+fn spans(bar: Element, track: Element, from: F64, to: F64) -> Bool {
+  (start, length) = (track.number("x"), track.number("width"))
+  bar.number("x").is_near(start + length * from, 0.006)
+    and bar.number("width").is_near(length * (to - from), 0.006)
+}
+
+// The track runs from -2 to 2, and the bar covers every w that the solid reaches there.
+fn expect_gauge(page: [Element], solid: Polytope, pose: Pose) {
+  [track, bar, mark] = bars(page, is_left: true) else panic("a gauge has three parts")
+  shares =
+    solid.corners.map(corner => (pose.place(corner).w / 4 + 0.5).clamp(0, 1)).sorted_by(w => w)
+  expect spans(bar, track, shares[0], shares[shares.size - 1])
+  expect bar.get("fill") != track.get("fill")
+
+  (left, length) = (track.number("x"), track.number("width"))
+  expect mark.number("x") + mark.number("width") / 2 == left + length / 2
+  for (label, x) in [("−w", left), ("our space", left + length / 2), ("+w", left + length)] {
+    expect page.any(element => element.text == label and element.number("x") == x)
+  }
+}
+
+// Each cell that gives a face, even a hidden one, fills its own slot with its color.
+fn expect_strip(page: [Element], solid: Polytope, cut: Slice) {
+  cells: List<Int> = if cut is :solid(shell) | :polygon(shell) {
+    shell.faces.map(face => face.cell).sorted()
+  } else {
+    []
+  }
+
+  strip = bars(page, is_left: false)
+  (track, filled) = (strip[0], strip[1..].sorted_by(swatch => swatch.number("x")))
+  expect filled.map(swatch => swatch.get("fill") else "")
+    == cells.map(cell => "{palette.of_cell(cell)}")
+
+  slots = F64(solid.cells.size)
+  for at, cell in cells {
+    expect spans(filled[at], track, F64(cell) / slots, F64(cell + 1) / slots)
+  }
+}
+
 fn expect_true_frame(solid: Polytope, pose: Pose) {
   (page, scene, cut) =
     (svg.elements(drawn(solid, pose)), Scene(solid, pose), slice.cut(solid, pose))
@@ -203,6 +254,9 @@ fn expect_true_frame(solid: Polytope, pose: Pose) {
     opacity: "0.6",
     point => optics.on_shadow_panel(scene.shadow_of(optics.at_w(point, 0))),
   )
+
+  expect_gauge(page, solid, pose)
+  expect_strip(page, solid, cut)
 }
 
 fn named(name: Str) -> Polytope { (solids.parse(name) else panic("the name is known")).build() }
@@ -214,6 +268,11 @@ test "a frame is right at every height where corners lie in our space" {
   for level in heights.chunks_by(w => (w * 1e6).round()) {
     expect_true_frame(solid, pose.moved_to(-level[0]))
   }
+}
+
+test "a frame is right as the solid leaves the gauge" {
+  position = each(1.0, 1.5, 2.2, 2.9, 3.1, 50.0) * each(-1.0, 1.0)
+  expect_true_frame(named("5-cell"), Pose().moved_to(position))
 }
 
 test "a large solid's frame is right" {

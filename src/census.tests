@@ -1,3 +1,4 @@
+import ./captions
 import ./pose { Part, Pose }
 import ./solids
 
@@ -41,6 +42,25 @@ expect Census { corners: 5, edges: 8, face_sides: [3, 3, 3, 3, 4] }.name()
 expect Census { corners: 8, edges: 12, face_sides: [3, 3, 4, 4, 5, 5] }.name()
   == "irregular hexahedron"
 
+test "famous counts get their names" {
+  (face_types, expected) = each(
+    ("6 triangles", "triangular bipyramid"),
+    ("8 triangles, 6 octagons", "truncated cube"),
+    ("20 triangles, 12 pentagons", "icosidodecahedron"),
+    ("12 pentagons, 20 hexagons", "truncated icosahedron"),
+    ("7 triangles, 1 heptagon", "heptagonal pyramid"),
+    ("8 triangles, 1 heptagon, 1 enneagon", "irregular decahedron"),
+    ("6 triangles, 1 quadrilateral", "irregular heptahedron"),
+    ("6 quadrilaterals, 2 pentagons", "irregular octahedron"),
+  )
+  expect with_faces(captions.read_face_types(face_types)).name() == expected
+}
+
+fn with_faces(face_sides: [Int]) -> Census {
+  edges = face_sides.sum() / 2
+  Census { corners: max(4, edges + 2 - face_sides.size), edges, face_sides: face_sides.sorted() }
+}
+
 type Sides = Int where 3 <= it <= 6
 type Faces = List<Sides> where it.size >= 4
 
@@ -52,4 +72,26 @@ test "different counts never share a caption" (a: Faces, b: Faces) {
   })
 
   expect (censuses[0] == censuses[1]) == (censuses[0].caption() == censuses[1].caption())
+}
+
+// A slanted cut of a prism on the largest polygon has two sides more than it.
+const most_sides = solids.max_sides + 2
+
+// If the counts can be read back from a caption, no other counts can have that caption.
+test "a caption gives back its counts, for every kind of face" {
+  for sides in 3..=most_sides {
+    flat = Census { corners: sides, edges: sides, face_sides: [sides] }
+    prism = with_faces(List.filled(sides, 4) + [sides, sides])
+    pyramid = with_faces(List.filled(sides, 3) + [sides])
+    for census in [flat, prism, pyramid] { expect captions.read_counts(census.caption()) == census }
+  }
+}
+
+type AnySides = Int where 3 <= it <= most_sides
+type Count = Int where 1 <= it <= 1500
+type FaceTypes = List<(Count, AnySides)> where 2 <= it.size <= 12
+
+test "a caption gives back its counts, for any mix of faces" (face_types: FaceTypes) {
+  census = with_faces(face_types.flat_map(((count, sides)) => List.filled(count, Int(sides))))
+  expect captions.read_counts(census.caption()) == census
 }

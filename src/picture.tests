@@ -1,3 +1,4 @@
+import ./captions
 import ./optics { Scene }
 import ./polytope { Edge }
 import ./pose { Part, Plane }
@@ -221,6 +222,33 @@ fn expect_strip(page: [Element], solid: Polytope, cut: Slice) {
   }
 }
 
+// The title and the lines under the panels give the counts of the slice that's drawn.
+fn expect_caption(page: [Element], cut: Slice) {
+  (corners, edges) = wireframe(cut)
+  face_sides: List<Int> = match cut {
+    :solid(shell) => shell.faces.map(face => Int(face.corners.size)).sorted()
+    :polygon(_) => [corners.size]
+    :nothing | :point(_) | :segment(_, _) => []
+  }
+
+  [title] = page.filter(element => element.name == "title") else panic("a frame has one title")
+  expect captions.read_counts(title.text)
+    == Census { corners: corners.size, edges: edges.size, face_sides }
+
+  texts = svg.in_group(page, "caption", "text")
+  expect texts.all(text => text.number("font-size") >= 10)
+  lines = texts.map(text => text.text)
+  if cut is not :solid(_) {
+    expect lines.join(": ") == title.text
+    return
+  }
+
+  [name, face_types, sum] = lines else panic("a solid's caption has three lines")
+  expect name == title.text.cut(':').0
+  expect captions.read_face_types(face_types) == face_sides
+  expect sum == "{corners.size} corners − {edges.size} edges + {face_sides.size} faces = 2"
+}
+
 fn expect_true_frame(solid: Polytope, pose: Pose) {
   (page, scene, cut) =
     (svg.elements(drawn(solid, pose)), Scene(solid, pose), slice.cut(solid, pose))
@@ -257,6 +285,7 @@ fn expect_true_frame(solid: Polytope, pose: Pose) {
 
   expect_gauge(page, solid, pose)
   expect_strip(page, solid, cut)
+  expect_caption(page, cut)
 }
 
 fn named(name: Str) -> Polytope { (solids.parse(name) else panic("the name is known")).build() }

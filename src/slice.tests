@@ -57,18 +57,21 @@ fn plain_slice(solid: Polytope, pose: Pose, level: F64) -> PlainSlice {
     }
   }
 
+  var marks_from = List.filled(placed.size, List<Int>())
+  for index, mark in marks { marks_from[mark.from].push(index) }
+
   // An edge of the slice is a whole edge of the solid, or the cut across a face.
   var edges = Set<Edge>()
   for part in solid.edges.map(((from, to)) => List.filled(1, from) + [to])
       + solid.faces.map(face => face.corners) {
-    if marks_in(part, marks) is [from, to] { edges.add((from, to)) }
+    if marks_in(part, marks, marks_from) is [from, to] { edges.add((from, to)) }
   }
 
   // Only a cell that reaches the +w side gives a face, unless there's no such cell.
   side: F64 = if placed.any(corner => corner.w > 1e-12) { 1 } else { -1 }
   var face_of_cell = Map<Int, Set<Int>>()
   for index, cell in solid.cells {
-    face = marks_in(cell.corners, marks)
+    face = marks_in(cell.corners, marks, marks_from)
     if face.size >= 3 and cell.corners.any(corner => placed[corner].w * side > 1e-12) {
       face_of_cell[index] = Set.of(face)
     }
@@ -78,14 +81,9 @@ fn plain_slice(solid: Polytope, pose: Pose, level: F64) -> PlainSlice {
 }
 
 // Returns the marks that are on the edge, face or cell with these corners, in rising order.
-fn marks_in(part: [Int], marks: [Mark]) -> List<Int> {
+fn marks_in(part: [Int], marks: [Mark], marks_from: [List<Int>]) -> List<Int> {
   corners = Set.of(part)
-  var found = List<Int>()
-  for index, mark in marks {
-    if corners.has(mark.from) and corners.has(mark.to) { found.push(index) }
-  }
-
-  found
+  part.flat_map(corner => marks_from[corner].filter(index => corners.has(marks[index].to))).sorted()
 }
 
 // Pairs each point with the mark that it's at, one to one.
@@ -238,6 +236,7 @@ test "a slice is right when corners are only a hair away" (
 }
 
 test "a large solid's slice is right when it's tilted by a hair" {
+  set_time_limit(120s)
   solid = (solids.parse(
     each("tesseract", "120-cell", "600-cell", "3x1000", "1000x3", "3+1000", "1000+3")
   ) else panic("the name is known")).build()

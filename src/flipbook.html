@@ -9,6 +9,7 @@
 </style>
 <script>
   const picture = document.getElementById("picture");
+  const files = document.querySelectorAll("#files a");
   const slider = document.getElementById("frame");
   const playButton = document.getElementById("play");
   const chapters = [...document.querySelectorAll("li button")];
@@ -22,7 +23,7 @@
 
   function show(number) {
     slider.value = number;
-    picture.src = "frame-" + slider.value.padStart(5, "0") + ".svg";
+    picture.src = files[slider.value - 1].href;
     clearTimeout(timer);
     playButton.textContent = isPlaying ? "Pause" : "Play";
     if (isPlaying) timer = setTimeout(advance, firstFrames.has(slider.value) ? chapterMs : frameMs);

@@ -1,10 +1,11 @@
 // A web page that plays the frames saved beside it, and lists the slice's shapes.
 import markup
+import ./frames
 import ./story { Story }
 
 pub const file_name = "flipbook.html"
 
-// The page's style and script. The script names frames as `frames.file_name` does.
+// The page's style and script.
 const player: Html = embed "flipbook.html"
 
 pub fn page(title: Str, story: Story) -> Text {
@@ -16,6 +17,12 @@ pub fn page(title: Str, story: Story) -> Text {
     )
   }
 
+  // The script finds the frames by these links, so that their names are spelled in one place.
+  var links = List<Html>()
+  for number in 1..=story.frame_count {
+    links.push("<a href='./{frames.file_name(number)}'></a>\n")
+  }
+
   html: Html = """
     <!doctype html>
     <html lang="en">
@@ -25,6 +32,7 @@ pub fn page(title: Str, story: Story) -> Text {
     <img id="picture" alt="The solid's shadow beside its slice">
     <nav><button id="play">Pause</button><input id="frame" type="range" aria-label="Frame" min="1" max="{story.frame_count}"></nav>
     <ol>{chapters}</ol>
+    <div id="files" hidden>{links}</div>
     {player}
     </html>
 

@@ -89,3 +89,15 @@ test "the flipbook covers every frame, and lists each shape" with scenarios {
     expect page.contains("<button value='6'>octahedron: ")
   })
 }
+
+test "the flipbook names each saved frame, in order" with scenarios {
+  with_tool(() => {
+    expect run_command("-o film -s pass.txt").exit_code == 0
+    page = read_file("film/flipbook.html") else panic("the flipbook is saved")
+    names = page.split_text("<a href='./").list()[1..].map(link => link.cut('\'').0)
+    expect names.size == 11
+    for index, name in names {
+      expect read_file("film/{name}") is some(svg) and svg.contains(" frame {index + 1}<")
+    }
+  })
+}

@@ -46,6 +46,8 @@ Options is cli.Cli {
 type BadInput { message: Text }
 
 fn choose_solid(name: Str) -> Solid {
+  claim if succeeds { solids.parse(name) == result }
+
   solids.parse(name) else {
     titles = solids.Regular.all.map(regular => regular.title).join(", ")
     fail BadInput {
@@ -55,6 +57,9 @@ fn choose_solid(name: Str) -> Solid {
 }
 
 fn read_script(options: Options) -> List<Step> {
+  claim if succeeds { script.parse returned _ }
+  claim never uses files except [io.read_text]
+
   source: Text = match options.script {
     some(file) => io.read_text(file.path()) catch e { fail BadInput { message: "{e}" } }
     none => options.steps else tour
@@ -69,6 +74,9 @@ fn run(options: Options) {
   // No file is touched until the solid's name and the whole script have been accepted.
   claim before film(_, _, _) { choose_solid returned _ and read_script returned _ }
   claim never uses files except [read_script, film]
+  claim before film(_, _, out) {
+    if options.dry_run { out is none }
+  }
 
   choice = choose_solid(options.solid)
   steps = read_script(options)
@@ -78,6 +86,11 @@ fn run(options: Options) {
 
 // Prints each new caption, and saves the frames if there's a folder.
 fn film(choice: Solid, steps: [Step], out: Path?) {
+  claim never uses files except [io.make_folders, io.save, frames.remove_leftovers]
+  claim if out is none {
+    io.make_folders never called and io.save never called and frames.remove_leftovers never called
+  }
+
   if out is some(folder) { io.make_folders(folder) }
   solid = choice.build()
   Console.print("{choice.title()}: {solid.summary()}")
@@ -106,6 +119,8 @@ fn film(choice: Solid, steps: [Step], out: Path?) {
 }
 
 fn main() -> u8 {
+  claim never uses files except [run]
+
   options = cli.read<Options>("shadows") catch e { return cli.report(e) }
   run(options) catch e {
     return match e {

@@ -48,6 +48,23 @@ test "a mistake is explained" with scenarios {
   })
 }
 
+test "a mistake or a dry run leaves an earlier run's files as they were" with scenarios {
+  (arguments, exit_code) = each(
+    ("2x5", 2),
+    ("-s bad.txt", 2),
+    ("-s missing.txt", 2),
+    ("--speed 3", 2),
+    ("5-cell -n --do 'hold 1'", 0),
+  )
+  with_tool(() => {
+    expect run_command("--do 'hold 2'").exit_code == 0
+    paths = ["frames/frame-00001.svg", "frames/frame-00002.svg", "frames/flipbook.html"]
+    earlier = paths.map(path => read_file(path) else panic("{path} is saved"))
+    expect run_command(arguments).exit_code == exit_code
+    expect paths.map(path => read_file(path) else "") == earlier
+  })
+}
+
 test "each saved frame has the caption that was last printed" with scenarios {
   with_tool(() => {
     expect run_command("-s pass.txt") == CommandResult {

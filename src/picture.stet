@@ -19,6 +19,10 @@ const slice_panel = Panel { x: 895, y: 332, scale: 228 }
 const max_dots = 64
 
 pub fn draw(solid: Polytope, frame: Frame) -> Text {
+  // No frame is drawn with another frame's slice or counts.
+  proved require identical(frame.slice, slice.cut(solid, frame.pose))
+  proved require frame.census == census.of(frame.slice)
+
   cut = sketch.of_slice(solid, frame.pose, frame.slice)
   svg: Html = """
     <svg xmlns="http://www.w3.org/2000/svg" width="1200" height="760" viewBox="0 0 1200 760" font-family="Helvetica, Arial, sans-serif" fill="#1f2637" stroke-linejoin="round" stroke-linecap="round">

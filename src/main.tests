@@ -80,6 +80,31 @@ test "each saved frame has the caption that was last printed" with scenarios {
   })
 }
 
+test "each saved frame is the drawing of the script's pose for it" with scenarios {
+  source = "travel to -0.9; turn xw 70 and turn yz 40 and travel to 0.6 over 6"
+  solid = Solid.duopyramid(3, 5).build()
+  var drawings = List<Text>()
+  timeline.play(solid, script.parse(source), pose => {
+    cut = slice.cut(solid, pose)
+    frame = Frame {
+      title: "3+5 duopyramid",
+      number: drawings.size + 1,
+      pose,
+      slice: cut,
+      census: census.of(cut),
+    }
+
+    drawings.push(picture.draw(solid, frame))
+  })
+
+  with_tool(() => {
+    expect run_command("3+5 --do '{source}'").stdout.contains("saved 6 frames")
+    for index, drawing in drawings {
+      expect read_file("frames/frame-0000{index + 1}.svg") == drawing
+    }
+  })
+}
+
 test "a shorter run removes the longer one's last frames, and nothing else" with scenarios {
   with_tool(() => {
     expect run_command("-o film -s pass.txt").exit_code == 0

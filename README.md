@@ -51,20 +51,33 @@ removes any later frames that a longer run left. It exits with 2 for a mistake i
 script, and with 1 if it can't save.
 
 ## How far to trust it
-**Checked on every slice.** A solid slice is closed: each side of a face meets exactly one other, and
-corners minus edges plus faces is two. It's proved that no slice gets past this check otherwise. One
-that failed would stop the program. That none does fail is only tested.
+**Checked on every slice.** It's proved that a solid or flat slice gets past this check only if:
+- Each side of a face meets exactly one other, and corners minus edges plus faces is two.
+- It's in one piece, joined by edges and not just at corners.
+- Each face has three corners or more, and none of them twice.
+- The faces use every corner of the slice, and no others.
+
+A slice that failed would stop the program. That none does fail is only tested. The check looks at
+how the parts are joined, and not at where they are.
 
 **Proved.**
 - Two solid slices with as many corners, edges and faces of each type get the same caption.
 - A new entry begins in the list of shapes exactly when a frame's counts differ from the last frame's.
-- Nothing is saved or removed until the solid's name and the whole script have been accepted.
+- The code that draws a frame is given the slice that was cut for that pose, and that slice's counts.
+  Cutting and drawing are only tested.
+- Nothing is saved or removed until the solid's name and the whole script have been accepted, or at
+  all in a dry run. Which names and scripts are accepted is only tested.
 
 **Only tested.**
 - The solids' edges, faces and cells, and the turns and travel.
-- That the slice is the real one, against a plain version, even with corners exactly in our space.
-- Which edges are dashed, against a brute-force hull, and each face's color, against a cast ray.
-- The shapes' names, that different counts give different captions, and that the caption which is
-  printed is the one that's drawn.
-
-The flipbook's script has no automatic test.
+- That the slice has the real one's corners, edges and faces, each with the right cell. It's compared
+  with a plain version, even with corners exactly in our space or a hair away.
+- What's in the SVG. Frames are read back, and compared with rays cast at the solid: each edge's place
+  and dashes, and each face's place and color, in the slice and in its paler copy. Their gauge, strip of
+  cells and captions are checked too. That covers the six regular solids and polygons of up to 300
+  sides, but not poses with a corner a hair from our space.
+- The shapes' names, and that the caption which is printed is the one that's drawn.
+- That different counts give different captions, by reading the counts back from the words, for faces
+  of 3 to 1002 sides.
+- That the flipbook plays every frame in order, and that its controls work. test/flipbook.sh tries that
+  in Chromium, and is skipped if there's none.

@@ -34,6 +34,24 @@ test "a slice that only stretches keeps its caption" with scenarios {
   })
 }
 
+// Returns the name of each shape that a dry run prints.
+fn shape_names(arguments: Str) -> List<Text> {
+  run_command("-n {arguments}").stdout.lines()[1..].map(line => "{line[12..].cut(':').0}")
+}
+
+test "a pass doesn't go back to an earlier shape when corners arrive almost together"
+    with scenarios {
+  with_tool(() => {
+    // These angles point a corner along w, as nearly as a calculator gives them.
+    corner = shape_names("--do 'turn zw 45; turn yw 35.26439; turn xw 30; pass'")
+    expect corner.count(name => name == "tetrahedron") == 2
+    expect corner.count(name => name == "truncated tetrahedron") == 2
+
+    cell = shape_names("--do 'turn xw 0.000001 and turn yw 0.000002; pass'")
+    expect cell.count(name => name == "nothing") == 2
+  })
+}
+
 test "a mistake is explained" with scenarios {
   (arguments, message) = each(
     ("2x5", "there's no solid called \"2x5\""),

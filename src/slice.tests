@@ -248,6 +248,53 @@ test "a large solid's slice is right when it's tilted by a hair" {
   }
 }
 
+// Returns the positions at, around and between the corners' arrivals, in rising order.
+fn positions_near_arrivals(solid: Polytope, pose: Pose) -> List<F64> {
+  arrivals = solid.corners.map(corner => -pose.rotate(corner).w).sorted_by(w => w)
+  var positions = List<F64>()
+  for at, arrival in arrivals {
+    for steps in -3..=3 { positions.push(arrival + F64(steps) * 0.45e-12) }
+    if at > 0 { positions.push((arrivals[at - 1] + arrival) / 2) }
+  }
+
+  positions.sorted_by(w => w)
+}
+
+// The solid is convex, so on a journey toward +w each of its parts goes through just once.
+fn expect_no_going_back(solid: Polytope, turned: Pose) {
+  var sides = List.filled(solid.corners.size, -1), in_slice = Set<Int>(), have_left = Set<Int>()
+  for position in positions_near_arrivals(solid, turned) {
+    pose = turned.moved_to(position)
+    level = allowed_level(solid, pose)
+    for index, corner in solid.corners {
+      height = pose.place(corner).w - level
+      side = if height < -1e-12 { -1 } else if height > 1e-12 { 1 } else { 0 }
+      expect side >= sides[index]
+      sides[index] = side
+    }
+
+    var cells = Set<Int>()
+    if cut(solid, pose) is :solid(shell) | :polygon(shell) {
+      cells.extend(shell.faces.map(face => face.cell))
+    }
+
+    expect not cells.has_any(have_left)
+    have_left.add_all(in_slice.difference(cells))
+    in_slice = cells
+  }
+}
+
+test "no corner or cell goes through our space twice on one journey" (
+  small: Small,
+  part: Part,
+  turns: FewHairs,
+) {
+  solid = small.build()
+  var pose = Pose().aimed(solid, part)
+  for (plane, degrees) in turns { pose = pose.turned(plane, degrees.size()) }
+  expect_no_going_back(solid, pose)
+}
+
 fn parent_cells(solid: Polytope, pose: Pose) -> List<Int> {
   :solid(shell) = cut(solid, pose) else panic("the slice is solid")
   shell.faces.map(face => face.cell).sorted()

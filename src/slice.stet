@@ -50,19 +50,24 @@ pub fn cut(solid: Polytope, pose: Pose) -> Slice {
 
 // Returns the w to cut at, which is nearly always 0. But if a face is tilted by a hair, some of its
 // corners may count as touching and others not, in a pattern that no flat cut could make. Then the
-// cut moves into the widest gap nearby, where every corner is plainly on one side.
+// cut moves to a gap, where every corner is plainly on one side. It's always the nearest gap, or a
+// journey could jump ahead in one frame and come back in the next.
 fn choose_level(heights: [F64]) -> F64 {
   is_doubtful =
     heights.any(w => w.abs() <= touching) and heights.any(w => touching < w.abs() < doubtful)
   if not is_doubtful { return 0 }
 
+  // The corners from `low` to `high` are around our space, with no room for a cut between them.
   marks = (heights.filter(w => w.abs() < max_nudge) + [-max_nudge, max_nudge]).sorted_by(w => w)
-  var widest = 0
-  for at in 1..marks.size - 1 {
-    if marks[at + 1] - marks[at] > marks[widest + 1] - marks[widest] { widest = at }
-  }
+  var low = marks.partition_point(w => w < -touching), high = low
+  while marks[low] - marks[low - 1] <= 2 * touching { low -= 1 }
+  while marks[high + 1] - marks[high] <= 2 * touching { high += 1 }
 
-  (marks[widest] + marks[widest + 1]) / 2
+  if marks[low] + marks[high] > 0 {
+    (marks[low - 1] + marks[low]) / 2
+  } else {
+    (marks[high] + marks[high + 1]) / 2
+  }
 }
 
 type Cutter {

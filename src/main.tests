@@ -52,6 +52,13 @@ test "a pass doesn't go back to an earlier shape when corners arrive almost toge
   })
 }
 
+test "a pass shows the first touch, even if other corners are close behind" with scenarios {
+  with_tool(() => {
+    names = shape_names("--do 'turn xw 0.00001 and turn yw 0.00002 and turn zw 0.00004; pass'")
+    expect names[..3].join(", ") == "nothing, point, tetrahedron"
+  })
+}
+
 test "a mistake is explained" with scenarios {
   (arguments, message) = each(
     ("2x5", "there's no solid called \"2x5\""),

@@ -295,6 +295,37 @@ test "no corner or cell goes through our space twice on one journey" (
   expect_no_going_back(solid, pose)
 }
 
+// Rounding error is about 1e-16, so corners that are 1e-10 apart are easy to tell apart. Corners
+// that tie by symmetry don't count as apart.
+fn expect_every_plain_instant(solid: Polytope, turned: Pose, corner: Int) {
+  pose = turned.moved_to(-turned.rotate(solid.corners[corner]).w)
+  misses = solid.corners.map(other => pose.place(other).w.abs())
+  is_alone = misses.count(miss => miss < 3e-12) == 1
+  if is_alone or misses.all(miss => miss < 4e-16 or miss > 1e-10) {
+    expect_same_slice(cut(solid, pose), plain_slice(solid, pose, 0))
+  }
+}
+
+test "an instant has its own shape wherever rounding error can't blur it" (
+  small: Small,
+  part: Part,
+  turns: FewHairs,
+) {
+  solid = small.build()
+  var pose = Pose().aimed(solid, part)
+  for (plane, degrees) in turns { pose = pose.turned(plane, degrees.size()) }
+  for corner in 0..solid.corners.size { expect_every_plain_instant(solid, pose, corner) }
+}
+
+test "a round solid's instants have their own shapes when a face is nearly level" {
+  solid = each(Solid.duoprism(3, 1000), Solid.duopyramid(1000, 3)).build()
+  pose = Pose().turned(:xy, 7).turned(:xw, each(89.0, 1.0, 89.999, 0.001))
+  by_height = List
+    .filled_by(solid.corners.size, index => index)
+    .sorted_by(index => pose.rotate(solid.corners[index]).w)
+  for corner in by_height.first_items(4) { expect_every_plain_instant(solid, pose, corner) }
+}
+
 fn parent_cells(solid: Polytope, pose: Pose) -> List<Int> {
   :solid(shell) = cut(solid, pose) else panic("the slice is solid")
   shell.faces.map(face => face.cell).sorted()

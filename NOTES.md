@@ -16,7 +16,7 @@
 2. The slice is the real one, even at the instant when a corner, an edge, a face or a whole cell
    lies in our space.
 3. The caption changes when the slice's count of corners, edges or face types changes, and at no
-   other time.
+   other time. So a journey in one direction never goes back to a slice that it has passed.
 4. Each face has its parent cell's color, and a cell has the same color in every frame.
 5. An edge is dashed if it's hidden, and only then.
 6. A mistake in the command or the script is reported before any file is touched.
@@ -31,8 +31,10 @@
 - The gauge under the shadow shows the stretch of w that the solid covers, cut off at -2 and 2.
 - The strip under the slice has a fixed slot for each cell, in the cell's color while it gives a
   face, even a hidden one. A flat slice fills two, for its front and its back.
-- A corner within 1e-12 of our space is in it. If another corner then misses by less than 1e-6, the
-  cut is moved by at most 1e-7 to clear them all, and that instant's own shape isn't shown.
+- A corner within 1e-12 of our space is in it. Corners that arrive within 2e-12 of each other may be
+  too close to call, if they don't all touch at once or if the next is less than 10,000 times their
+  spread away. Then the cut is moved to the nearest gap, by at most 1e-7, and that instant's own
+  shape isn't shown.
 - A polygon has at most 1000 sides, since a rounder one comes too near those tolerances.
 - Turns that are joined by `and` apply in the order written, each by the same fraction of its angle.
 - A step's first frame is already one frame into its motion, so a full turn loops with no repeat.

@@ -10,8 +10,9 @@ import ./space { Vec3 }
 // A corner this close to our space is in it, and the difference is rounding error.
 pub const touching: F64 = 1e-12
 
-// While some corners touch our space, any that are closer than this are too close to call.
-const doubtful: F64 = 1e-6
+// Corners only touch our space together if the rest are this many times as far from them as they
+// are from each other.
+const clearance: F64 = 1e4
 
 // A doubtful cut is moved by at most this much, which is far less than a pixel.
 const max_nudge: F64 = 1e-7
@@ -53,9 +54,7 @@ pub fn cut(solid: Polytope, pose: Pose) -> Slice {
 // cut moves to a gap, where every corner is plainly on one side. It's always the nearest gap, or a
 // journey could jump ahead in one frame and come back in the next.
 fn choose_level(heights: [F64]) -> F64 {
-  is_doubtful =
-    heights.any(w => w.abs() <= touching) and heights.any(w => touching < w.abs() < doubtful)
-  if not is_doubtful { return 0 }
+  if not heights.any(w => w.abs() <= touching) { return 0 }
 
   // The corners from `low` to `high` are around our space, with no room for a cut between them.
   marks = (heights.filter(w => w.abs() < max_nudge) + [-max_nudge, max_nudge]).sorted_by(w => w)
@@ -63,11 +62,11 @@ fn choose_level(heights: [F64]) -> F64 {
   while marks[low] - marks[low - 1] <= 2 * touching { low -= 1 }
   while marks[high + 1] - marks[high] <= 2 * touching { high += 1 }
 
-  if marks[low] + marks[high] > 0 {
-    (marks[low - 1] + marks[low]) / 2
-  } else {
-    (marks[high] + marks[high + 1]) / 2
-  }
+  (bottom, top) = (marks[low], marks[high])
+  (gap_below, gap_above) = (bottom - marks[low - 1], marks[high + 1] - top)
+  all_touch = -touching <= bottom and top <= touching
+  if all_touch and min(gap_below, gap_above) >= clearance * (top - bottom) { return 0 }
+  if bottom + top > 0 { bottom - gap_below / 2 } else { top + gap_above / 2 }
 }
 
 type Cutter {

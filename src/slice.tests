@@ -178,15 +178,17 @@ test "a slice is right after any turns" (small: Small, turns: FewTurns, position
 }
 
 // Returns the w that the slice should be cut at. That's 0, unless NOTES.md lets the cut move. Then
-// any level will do that's near enough and clears every corner, so the code is asked for its own.
+// any level that's near enough and clears every corner will do too, so the code is asked for its
+// own.
 fn allowed_level(solid: Polytope, pose: Pose) -> F64 {
   heights = solid.corners.map(corner => pose.place(corner).w)
-  if heights.count(w => w.abs() <= 1e-12) is 0 or heights.all(w => not (1e-12 < w.abs() < 1e-6)) {
-    return 0
-  }
+  may_move = heights.any(w => w.abs() <= 1e-12)
+    and heights.count(w => w.abs() <= 3e-12) > 1
+    and heights.any(w => 1e-12 < w.abs() < 2.1e-8)
+  if not may_move { return 0 }
 
   level = choose_level(heights)
-  expect level.abs() <= 1e-7 and heights.all(w => (w - level).abs() > 1e-12)
+  expect level == 0 or (level.abs() <= 1e-7 and heights.all(w => (w - level).abs() > 1e-12))
   level
 }
 

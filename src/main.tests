@@ -59,6 +59,12 @@ test "a pass shows the first touch, even if other corners are close behind" with
   })
 }
 
+test "a corner that's aimed along +w is one radius ahead of the center" with scenarios {
+  with_tool(() => {
+    expect shape_names("3x5 --do 'aim corner; travel to -1'").join(", ") == "point"
+  })
+}
+
 test "a mistake is explained" with scenarios {
   (arguments, message) = each(
     ("2x5", "there's no solid called \"2x5\""),

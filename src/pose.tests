@@ -1,4 +1,4 @@
-import ./solids
+import ./solids { Regular, Solid }
 
 fn is_at(a: Vec4, b: Vec4) -> Bool { (a - b).length() < 1e-12 }
 
@@ -32,4 +32,36 @@ test "the part that's aimed leads, all at once and alone" {
   pose = Pose().turned(:xw, 17).aimed(solid, part)
   heights = solid.corners.map(corner => pose.place(corner).w)
   expect heights.count(w => heights.all(other => other < w + 1e-13)) == corner_count
+}
+
+// The w axis goes through the part that leads, at right angles to it.
+fn expect_aimed(solid: Polytope, part: Part) {
+  pose = Pose().aimed(solid, part)
+  placed = solid.corners.map(corner => pose.place(corner))
+  front = placed.max_by(corner => corner.w) else panic("a solid has corners")
+  leaders = placed.filter(corner => corner.w > front.w - 1e-13).map(corner => corner.xyz())
+  match part {
+    :corner => expect leaders is [tip] and tip.length() < 1e-12
+    :edge => expect leaders is [from, to] and (from + to).length() < 1e-12
+    :face => {
+      across = (leaders[1] - leaders[0]).cross(leaders[leaders.size - 1] - leaders[0])
+      expect across.length() > 1e-9
+      expect leaders.all(corner => corner.dot(across).abs() < 1e-9 * across.length())
+    }
+    :cell => expect solid.cells.any(cell => is_at(pose.rotate(cell.normal), vec4(0, 0, 0, 1)))
+  }
+}
+
+type Few = Int where 3 <= it <= 40
+
+test "any two polygons' solid is aimed straight along +w" (p: Few, q: Few, is_prism: Bool) {
+  solid = (if is_prism { Solid.duoprism(p, q) } else { Solid.duopyramid(p, q) }).build()
+  for part in Part.all { expect_aimed(solid, part) }
+}
+
+test "a regular or a round solid is aimed straight along +w" {
+  names = ["3x1000", "1000x3", "3+1000", "1000+3"].map(name => "{name}")
+    + Regular.all.map(regular => "{regular.title}")
+  solid = (solids.parse(each(names)) else panic("the name is known")).build()
+  for part in Part.all { expect_aimed(solid, part) }
 }

@@ -42,21 +42,26 @@ pub fn Pose.turned(self, plane: Plane, degrees: F64) -> Pose {
   Pose { ..self, rows }
 }
 
+// Returns the direction from the solid's center that meets one of its parts at right angles.
+fn direction_of(solid: Polytope, part: Part) -> Vec4 {
+  match part {
+    :corner => solid.corners[0]
+    :edge => solid.corners[solid.edges[0].0] + solid.corners[solid.edges[0].1]
+    :face => {
+      // This blend of the two walls' normals points at the nearest place where they meet.
+      (a, b) = (solid.cells[solid.faces[0].cell], solid.cells[solid.faces[0].neighbor])
+      cosine = a.normal.dot(b.normal)
+      a.normal.scale(a.distance - cosine * b.distance)
+        + b.normal.scale(b.distance - cosine * a.distance)
+    }
+    :cell => solid.cells[0].normal
+  }
+}
+
 // Forgets earlier turns, and points one of the solid's parts along +w, so that all of that part
 // arrives in our space at once.
 pub fn Pose.aimed(self, solid: Polytope, part: Part) -> Pose {
-  members: List<Int> = match part {
-    :corner => [0]
-    :edge => [solid.edges[0].0, solid.edges[0].1]
-    :face => solid.faces[0].corners
-    :cell => solid.cells[0].corners
-  }
-
-  var outward = vec4(0, 0, 0, 0)
-  for cell in solid.cells {
-    if members.all(member => cell.corners.has(member)) { outward = outward + cell.normal }
-  }
-
+  outward = space.unit(direction_of(solid, part))
   var pose = Pose { position: @position }
   for plane in [Plane.zw, Plane.yw, Plane.xw] {
     now = pose.rotate(outward)

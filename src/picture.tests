@@ -38,6 +38,28 @@ test "hidden edges are dashed, and the faces are counted" {
   expect svg.contains(">8 corners − 12 edges + 6 faces = 2<")
 }
 
+test "the hidden rim of a round slice has gaps in it" {
+  page = svg.elements(drawn(Solid.duoprism(300, 3).build(), Pose()))
+  var inked = 0, blank = 0
+  for path in svg.in_group(page, "slice", "path") {
+    if path.get("stroke-dasharray") != "5 5" { continue }
+    for run in path.runs() {
+      var along: F64 = 0
+      for at in 1..run.size {
+        // The rim's edges are the short ones. This looks at the middle of each.
+        length = svg.pixels_between(run[at - 1], run[at])
+        if length < 5 {
+          if (along + length / 2).floor_mod(10) < 5 { inked += 1 } else { blank += 1 }
+        }
+
+        along += length
+      }
+    }
+  }
+
+  expect blank > 50 and inked > 50
+}
+
 test "a solid that's far away draws no slice" {
   svg = drawn(Solid.regular(:five_cell).build(), Pose().moved_to(each(-2.2, 2.2, 1e308)))
   expect svg.contains(">nothing<") and not svg.contains("<polygon")

@@ -40,14 +40,22 @@ pub fn Element.get(self, key: Str) -> Text? { @attributes.get(key) }
 
 pub fn Element.number(self, key: Str) -> F64 { number(@get(key) else panic("there's no {key}")) }
 
+// Returns the points of each stroke that a path draws without lifting the pen. A dash pattern
+// starts afresh in each.
+pub fn Element.runs(self) -> List<List<Point>> {
+  moves = @get("d") else panic("a path has lines")
+  moves.split('M').list()[1..].map(run => run.split('L').map(point => read_point(point)))
+}
+
 // Returns the two ends of each of a path's lines.
 pub fn Element.lines(self) -> List<(Point, Point)> {
-  moves = @get("d") else panic("a path has lines")
-  moves.split('M').list()[1..].map(line => {
-    (from, some(to)) = line.cut('L') else panic("a line has two ends")
-    (read_point(from), read_point(to))
+  @runs().flat_map(run => {
+    expect run.size >= 2
+    List.filled_by(run.size - 1, at => (run[at], run[at + 1]))
   })
 }
+
+pub fn pixels_between(a: Point, b: Point) -> F64 { F64(a.0 - b.0).hypot(F64(a.1 - b.1)) / 100 }
 
 pub fn Element.outline(self) -> List<Point> {
   (@get("points") else panic("a polygon has points")).words().map(word => read_point(word))

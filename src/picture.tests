@@ -121,6 +121,20 @@ fn stroke(from: Point, to: Point, is_dashed: Bool) -> Stroke {
   (min(from, to), max(from, to), is_dashed)
 }
 
+// A stroke that's shorter than a dash and its gap doesn't look dashed. So no two of those may meet,
+// or they could add up to a plain line.
+fn expect_dashes_show(path: Element) {
+  pattern = path.get("stroke-dasharray") else return
+  period = pattern.words().map(word => word.to_float() else panic("it's a length")).sum()
+  var ends = Set<Point>()
+  for run in path.runs() {
+    lengths = List.filled_by(run.size - 1, at => svg.pixels_between(run[at], run[at + 1]))
+    if lengths.sum() > period - 0.05 { continue }
+    expect not ends.has(run[0]) and not ends.has(run[run.size - 1])
+    ends.extend([run[0], run[run.size - 1]])
+  }
+}
+
 // The panel has each edge once, dashed if its middle is covered, and a dot on each corner unless
 // they're too many.
 fn expect_wires(
@@ -145,6 +159,7 @@ fn expect_wires(
     )
   )
   expect strokes.sorted() == expected.sorted()
+  for path in paths { expect_dashes_show(path) }
 
   dots = svg.in_group(page, id, "circle").map(dot => svg.point(dot.number("cx"), dot.number("cy")))
   expect dots.sorted() == if corners.size <= 64 { corners.map(place).sorted() } else { [] }

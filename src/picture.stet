@@ -6,6 +6,7 @@ import ./polytope { Polytope }
 import ./pose { Pose }
 import ./sketch { Line, Patch, Sketch, Spot }
 import ./slice { Slice }
+import ./strokes { Pixel }
 
 pub data Frame { title: Text, number: Int, pose: Pose, slice: Slice, census: Census }
 
@@ -17,6 +18,9 @@ const slice_panel = Panel { x: 895, y: 332, scale: 228 }
 
 // Past this many corners, dots would only clutter a drawing.
 const max_dots = 64
+
+// The length of a dash, and of the gap after it.
+const dash: F64 = 5
 
 pub fn draw(solid: Polytope, frame: Frame) -> Text {
   // No frame is drawn with another frame's slice or counts.
@@ -74,8 +78,8 @@ fn faces(panel: Panel, patches: [Patch]) -> Html {
 fn wires(panel: Panel, drawing: Sketch) -> Html {
   // A crowded drawing gets a finer pen.
   width = (12 / F64(max(drawing.lines.size, 30)).sqrt()).max_ignoring_nan(0.7)
-  hidden = path(panel, drawing.lines.filter(line => line.is_hidden))
-  in_view = path(panel, drawing.lines.filter(line => not line.is_hidden))
+  hidden = path(panel, drawing.lines.filter(line => line.is_hidden), join_below: 2 * dash)
+  in_view = path(panel, drawing.lines.filter(line => not line.is_hidden), join_below: 0)
 
   var dots = List<Html>()
   if drawing.dots.size <= max_dots {
@@ -86,17 +90,23 @@ fn wires(panel: Panel, drawing: Sketch) -> Html {
   }
 
   """
-    <path d="{hidden}" fill="none" stroke="#1f2637" stroke-width="{(width * 0.7).round_to(2)}" stroke-opacity="0.65" stroke-dasharray="5 5"/>
+    <path d="{hidden}" fill="none" stroke="#1f2637" stroke-width="{(width * 0.7).round_to(2)}" stroke-opacity="0.65" stroke-dasharray="{dash} {dash}"/>
     <path d="{in_view}" fill="none" stroke="#1f2637" stroke-width="{width.round_to(2)}"/>
     {dots}
     """
 }
 
-fn path(panel: Panel, lines: [Line]) -> Text {
-  lines.map(line => "M{panel.point(line.from)}L{panel.point(line.to)}").join("")
+fn path(panel: Panel, lines: [Line], join_below: F64) -> Text {
+  ends = lines.map(line => (panel.place(line.from), panel.place(line.to)))
+  var commands = ""
+  for stroke in strokes.join(ends, join_below) {
+    for at, (x, y) in stroke { commands.add("{if at == 0 { "M" } else { "L" }}{x},{y}") }
+  }
+
+  commands
 }
 
-fn Panel.place(self, spot: Spot) -> (F64, F64) {
+fn Panel.place(self, spot: Spot) -> Pixel {
   ((@x + spot.x * @scale).round_to(2), (@y - spot.y * @scale).round_to(2))
 }
 

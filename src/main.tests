@@ -147,6 +147,16 @@ test "a shorter run removes the longer one's last frames, and nothing else" with
   })
 }
 
+test "a run that stops early doesn't leave the last run's flipbook to play its frames"
+    with scenarios {
+  with_tool(() => {
+    expect run_command("--do 'hold 2'").exit_code == 0
+    write_file("frames/frame-00003.svg/in-the-way", "")
+    expect run_command("5-cell --do 'hold 3'").exit_code == 1
+    expect read_file("frames/flipbook.html") is none
+  })
+}
+
 test "a folder that can't be made is reported" with scenarios {
   with_tool(() => {
     result = run_command("-o pass.txt")

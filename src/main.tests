@@ -1,5 +1,5 @@
 // These tests run the real main on a simulated machine.
-import server/scenarios { CommandResult, read_file, run_command, write_file }
+import server/scenarios { CommandResult, check_concurrent, read_file, run_command, write_file }
 
 fn with_tool(scene: fn()) {
   files = [("pass.txt", "aim corner\npass over 8\n"), ("bad.txt", "hold 1\nturn xq 5\n")]
@@ -155,6 +155,39 @@ test "a run that stops early doesn't leave the last run's flipbook to play its f
     expect run_command("5-cell --do 'hold 3'").exit_code == 1
     expect read_file("frames/flipbook.html") is none
   })
+}
+
+// Returns the first three frames in a folder, and its flipbook.
+fn film_in(folder: Str) -> List<Text?> {
+  ["frame-00001.svg", "frame-00002.svg", "frame-00003.svg", "flipbook.html"].map(
+    name => read_file("{folder}/{name}")
+  )
+}
+
+// All that's there is from this film, and if that includes the flipbook then nothing is missing.
+fn is_part_of(found: [Text?], film: [Text?]) -> Bool {
+  if found[3] is not none { return found == film }
+  List.filled_by(3, at => found[at] is none or found[at] == film[at]).all(fits => fits)
+}
+
+test "wherever a run stops, the folder holds one film, with a flipbook only if it's whole"
+    with scenarios {
+  (earlier, later) = each(("hold 3", "hold 2"), ("hold 2", "hold 3"))
+  with_tool(() => {
+    expect run_command("-o film --do '{earlier}'").exit_code == 0
+    expect run_command("5-cell -o model --do '{later}'").exit_code == 0
+    (old_film, new_film) = (film_in("film"), film_in("model"))
+
+    // Frames are saved without waiting for the disk, so nothing is promised after a power cut.
+    result = simulate(except: [:power_loss], () => run_command("5-cell -o film --do '{later}'"))
+    found = film_in("film")
+    expect is_part_of(found, old_film) or is_part_of(found, new_film)
+    if result.exit_code == 0 { expect found == new_film }
+  })
+}
+
+test "two runs at once don't mix their frames" with scenarios {
+  with_tool(() => check_concurrent("--do 'hold 3'", "5-cell --do 'hold 2'"))
 }
 
 test "a folder that can't be made is reported" with scenarios {

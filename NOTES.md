@@ -20,6 +20,8 @@
 4. Each face has its parent cell's color, and a cell has the same color in every frame.
 5. An edge is dashed if it's hidden, and only then.
 6. A mistake in the command or the script is reported before any file is touched.
+7. A folder never mixes two runs' frames, and has a flipbook only if all of that run's are there.
+   Frames aren't synced to the disk, so this isn't promised after a power cut.
 
 ## Other rules
 - A name comes from the counts alone. So "truncated octahedron" means 6 quadrilaterals and 8

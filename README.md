@@ -46,9 +46,10 @@ and `#` begins a comment. Our space is where w is 0. The solid has radius 1, and
 
 If a script ends with `aim`, or a turn or travel with no `over`, the result is drawn as a last frame.
 
-A run replaces the folder's flipbook.html and its frame-00001.svg, frame-00002.svg and so on, and
-removes any later frames that a longer run left. It exits with 2 for a mistake in the command or the
-script, and with 1 if it can't save.
+A run first removes the folder's flipbook.html and its frame-00001.svg, frame-00002.svg and so on. It
+saves the new flipbook last, so a run that's stopped early leaves none. A second run in the same folder
+waits for the first. The command exits with 2 for a mistake in the command line or the script, and with
+1 if it can't save.
 
 ## How far to trust it
 **Checked on every slice.** It's proved that a solid or flat slice gets past this check only if:

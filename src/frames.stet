@@ -8,20 +8,19 @@ pub fn save(folder: Path, number: Int, svg: Str) {
   io.save("{folder}/{file_name(number)}", svg, durable: false)
 }
 
-// Removes what's left of an earlier, longer run, which would otherwise play on after this one's
-// end.
-pub fn remove_leftovers(folder: Path, frame_count: Int) {
+// Removes an earlier run's frames, so that none can be taken for this run's.
+pub fn remove_all(folder: Path) {
   for name in io.list_names(folder) {
-    if is_leftover(name, frame_count) { io.remove("{folder}/{name}", durable: false) }
+    if is_frame(name) { io.remove("{folder}/{name}", durable: false) }
   }
 }
 
-fn is_leftover(name: Str, frame_count: Int) -> Bool {
+fn is_frame(name: Str) -> Bool {
   number = name.trim_prefix("frame-").trim_suffix(".svg").parse_digits(10) else return false
-  number > frame_count and name == file_name(number)
+  number >= 1 and name == file_name(number)
 }
 
-test "only a later frame's exact name is a leftover" {
-  expect is_leftover(each("frame-00004.svg", "frame-123456.svg"), 3)
-  expect not is_leftover(each("frame-00003.svg", "frame-4.svg", "00004", "frame-00004.svg.bak"), 3)
+test "only a frame's exact name is taken for a frame" {
+  expect is_frame(each("frame-00001.svg", "frame-123456.svg"))
+  expect not is_frame(each("frame-00000.svg", "frame-4.svg", "00004", "frame-00004.svg.bak"))
 }

@@ -86,14 +86,15 @@ fn run(options: Options) {
 
 // Prints each new caption, and saves the frames if there's a folder.
 fn film(choice: Solid, steps: [Step], out: Path?) {
-  claim never uses files except [io.make_folders, io.save, frames.remove_leftovers]
+  claim never uses files except [io.make_folders, take_over, io.save]
   claim if out is none {
-    io.make_folders never called and io.save never called and frames.remove_leftovers never called
+    io.make_folders never called and take_over never called and io.save never called
   }
 
   if out is some(folder) { io.make_folders(folder) }
   solid = choice.build()
   Console.print("{choice.title()}: {solid.summary()}")
+  _lock: io.Lock? = if out is some(folder) { take_over(folder) } else { none }
 
   var story = Story()
   timeline.play(solid, steps, pose => {
@@ -111,11 +112,19 @@ fn film(choice: Solid, steps: [Step], out: Path?) {
   })
 
   if out is some(folder) {
-    frames.remove_leftovers(folder, story.frame_count)
     page: Path = "{folder}/{flipbook.file_name}"
     io.save(page, flipbook.page(choice.title(), story), durable: false)
     Console.print("saved {story.frame_count.with_noun("frame", "frames")}; to watch, open {page}")
   }
+}
+
+// Waits for any other run to finish with the folder, and clears out the last film. The flipbook is
+// removed first and saved last, so it's only there while all of its frames are.
+fn take_over(folder: Path) -> io.Lock {
+  lock = io.lock("{folder}/")
+  io.remove("{folder}/{flipbook.file_name}", durable: false)
+  frames.remove_all(folder)
+  lock
 }
 
 fn main() -> u8 {

@@ -71,6 +71,12 @@ spec fn has_side(face: Facet, from: Int, to: Int) -> Bool {
 }
 
 fn all_sides(faces: [Facet]) -> List<(Int, Int)> {
+  // A Shell's claims are about these sides, so none may be left out, added or merged.
+  claim result.size == faces.sum(face => face.corners.size)
+  claim every side: (Int, Int) {
+    result.has(side) == any face in faces { has_side(face, side.0, side.1) }
+  }
+
   faces.flat_map(face => polytope.sides(face.corners))
 }
 

@@ -342,7 +342,8 @@ test "a frame is right as the solid leaves the gauge" {
 }
 
 test "a large solid's frame is right" {
-  solid = named(each("120-cell", "600-cell", "24x31", "19+26", "3x300", "300+3"))
+  solid =
+    named(each("120-cell", "600-cell", "24x31", "19+26", "3x300", "300+3", "1000x3", "3+1000"))
   lopsided = Pose().turned(:xw, 17).turned(:yw, 29).turned(:zw, 41).turned(:xy, 11)
   expect_true_frame(
     solid,

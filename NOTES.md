@@ -8,6 +8,17 @@
 - **Whose color has a face that lies between two cells, exactly in our space?** That of the cell
   on the +w side. If a whole cell lies in our space, its faces take its neighbors' colors, which
   they keep as the solid moves further in.
+- **Should a long run need asking for?** A pass has two frames for each height that a corner is at,
+  with no limit or warning. So `shadows 100x101` saves over 5,000 frames, about 2 GB, and the same
+  tour of `1000x1000` would fill any disk. It could stop at a limit, or skip shapes.
+- **Are 1000 sides worth offering?** `1000+1000` takes about two minutes to build. With hundreds of
+  sides, edges crowd out the colors, the list of faces can shrink to 7 pixels, and cells share colors.
+  A limit of 100 or so would avoid most of that.
+- **Should any 12 triangles be called a "dodecahedron"?** The slice of `6+4` is, though it's a
+  hexagonal bipyramid, since only mixed faces make a name "irregular". Counts can't tell the real
+  icosahedron from the slice of `10+4` at all.
+- **Should the shadow mark a slice that's a point or a segment?** It doesn't, since it only copies the
+  slice's faces.
 
 ## Rules that must always hold
 1. Every solid slice is closed and in one piece: each edge joins exactly two faces, each face has
@@ -41,4 +52,7 @@
 - Turns that are joined by `and` apply in the order written, each by the same fraction of its angle.
 - A step's first frame is already one frame into its motion, so a full turn loops with no repeat.
 - `pass` starts just outside our space, wherever the solid was, and leaves it just beyond.
+- `aim` points the w axis through the part, at right angles to it. If a solid has corners, edges, faces
+  or cells of several kinds, the script can't choose which.
+- Dashes run on from one short hidden edge to the next. A lone one of under 5 pixels is a single dash.
 - With more than 600 cells, two may share a color.

@@ -64,21 +64,25 @@ how the parts are joined, and not at where they are.
 **Proved.**
 - Two solid slices with as many corners, edges and faces of each type get the same caption.
 - A new entry begins in the list of shapes exactly when a frame's counts differ from the last frame's.
+  Printing that list, and showing it in the flipbook, are only tested.
 - The code that draws a frame is given the slice that was cut for that pose, and that slice's counts.
   Cutting and drawing are only tested.
 - Nothing is saved or removed until the solid's name and the whole script have been accepted, or at
   all in a dry run. Which names and scripts are accepted is only tested.
 
 **Only tested.**
-- The solids' edges, faces and cells, and the turns and travel.
+- The solids' edges, faces and cells, and the turns, travel and aiming.
 - That the slice has the real one's corners, edges and faces, each with the right cell. It's compared
-  with a plain version, even with corners exactly in our space or a hair away.
+  with a plain version, even with corners exactly in our space or a hair away. Where corners are as close
+  as rounding error, an instant's shape can be missed (see NOTES.md), but a journey never goes back.
 - What's in the SVG. Frames are read back, and compared with rays cast at the solid: each edge's place
   and dashes, and each face's place and color, in the slice and in its paler copy. Their gauge, strip of
-  cells and captions are checked too. That covers the six regular solids and polygons of up to 300
-  sides, but not poses with a corner a hair from our space.
+  cells and captions are checked too. That covers the six regular solids, two polygons of up to about
+  30 sides, and a triangle with one of up to 1000, but not poses with a corner a hair from our space.
 - The shapes' names, and that the caption which is printed is the one that's drawn.
 - That different counts give different captions, by reading the counts back from the words, for faces
   of 3 to 1002 sides.
+- That only frames and the flipbook are removed, and that a folder never mixes two runs, even if one
+  is killed, the disk fails or both run at once.
 - That the flipbook plays every frame in order, and that its controls work. test/flipbook.sh tries that
   in Chromium, and is skipped if there's none.

@@ -96,6 +96,13 @@ test "a mistake or a dry run leaves an earlier run's files as they were" with sc
   })
 }
 
+test "a film of more than 10,000 frames is refused" with scenarios {
+  with_tool(() => {
+    result = run_command("5-cell --do 'hold 10000; travel to 2'")
+    expect result.exit_code == 2 and result.stdout == "" and result.stderr.contains("--big")
+  })
+}
+
 test "each saved frame has the caption that was last printed" with scenarios {
   with_tool(() => {
     expect run_command("-s pass.txt") == CommandResult {

@@ -1,5 +1,6 @@
 // These tests run the real main on a simulated machine.
 import server/scenarios { CommandResult, check_concurrent, read_file, run_command, write_file }
+import ./pose { Part, Plane }
 
 fn with_tool(scene: fn()) {
   files = [("pass.txt", "aim corner\npass over 8\n"), ("bad.txt", "hold 1\nturn xq 5\n")]
@@ -100,6 +101,56 @@ test "a film of more than 10,000 frames is refused" with scenarios {
   with_tool(() => {
     result = run_command("5-cell --do 'hold 10000; travel to 2'")
     expect result.exit_code == 2 and result.stdout == "" and result.stderr.contains("--big")
+  })
+}
+
+type Few = Int where 1 <= it <= 6
+type AnyStep = aim(Part) | jump(Plane, i8) | glide(Plane, i8, Few) | pass(Few) | hold(Few)
+type AnyScript = List<AnyStep> where 1 <= it.size <= 4
+
+fn AnyStep.source(self) -> Text {
+  match self {
+    :aim(part) => "aim {part.name}"
+    :jump(plane, degrees) => "turn {plane.name} {degrees}"
+    :glide(plane, degrees, count) => "turn {plane.name} {degrees} and travel to 0.2 over {count}"
+    :pass(count) => "pass over {count}"
+    :hold(count) => "hold {count}"
+  }
+}
+
+// Returns the number of frames that a real run saves.
+fn frames_saved(arguments: Str) -> Int {
+  expect run_command("-o counted {arguments}").exit_code == 0
+  var count = 0
+  while read_file("counted/{frames.file_name(count + 1)}") is not none { count += 1 }
+  count
+}
+
+// A file is in the folder's way, so a film that's accepted stops there, before it's drawn.
+fn is_refused(arguments: Str) -> Bool {
+  result = run_command("-o pass.txt {arguments}")
+  expect result.stdout == ""
+  expect (result.exit_code == 1 and result.stderr.contains("the frames weren't all saved"))
+    or (result.exit_code == 2 and result.stderr.contains("--big"))
+  result.exit_code == 2
+}
+
+test "any script may have 10,000 frames, and no more" (steps: AnyScript) with scenarios {
+  source = steps.map(step => step.source()).join("; ")
+  with_tool(() => {
+    spare = 10_000 - frames_saved("5-cell --do '{source}'")
+    expect not is_refused("5-cell --do 'hold {spare}; {source}'")
+    expect is_refused("5-cell --do 'hold {spare + 1}; {source}'")
+  })
+}
+
+test "frames times edges may come to 10,000,000, and no more" with scenarios {
+  (solid, edges) = each(("120-cell", 1200), ("25x40", 2000), ("31+31", 1023), ("100x101", 20_200))
+  source = each("hold 1", "aim edge", "travel to 2")
+  with_tool(() => {
+    spare = 10_000_000 / edges - 1
+    expect not is_refused("{solid} --do 'hold {spare}; {source}'")
+    expect is_refused("{solid} --do 'hold {spare + 1}; {source}'")
   })
 }
 

@@ -8,9 +8,6 @@
 - **Whose color has a face that lies between two cells, exactly in our space?** That of the cell
   on the +w side. If a whole cell lies in our space, its faces take its neighbors' colors, which
   they keep as the solid moves further in.
-- **Should a long run need asking for?** A pass has two frames for each height that a corner is at,
-  with no limit or warning. So `shadows 100x101` saves over 5,000 frames, about 2 GB, and the same
-  tour of `1000x1000` would fill any disk. It could stop at a limit, or skip shapes.
 - **Are 1000 sides worth offering?** `1000+1000` takes about two minutes to build. With hundreds of
   sides, edges crowd out the colors, the list of faces can shrink to 7 pixels, and cells share colors.
   A limit of 100 or so would avoid most of that.
@@ -30,9 +27,12 @@
    other time. So a journey in one direction never goes back to a slice that it has passed.
 4. Each face has its parent cell's color, and a cell has the same color in every frame.
 5. An edge is dashed if it's hidden, and only then.
-6. A mistake in the command or the script is reported before any file is touched.
+6. A mistake in the command or the script is reported before any file is touched. So is a film
+   that's too big.
 7. A folder never mixes two runs' frames, and has a flipbook only if all of that run's are there.
    Frames aren't synced to the disk, so this isn't promised after a power cut.
+8. Without `--big`, no run saves a film of more than 10,000 frames, or whose frames times the solid's
+   edges come to more than 10,000,000. No film within both limits is refused for its size.
 
 ## Other rules
 - A name comes from the counts alone. So "truncated octahedron" means 6 quadrilaterals and 8
@@ -54,5 +54,6 @@
 - `pass` starts just outside our space, wherever the solid was, and leaves it just beyond.
 - `aim` points the w axis through the part, at right angles to it. If a solid has corners, edges, faces
   or cells of several kinds, the script can't choose which.
+- A film that's over both limits is only told of one.
 - Dashes run on from one short hidden edge to the next. A lone one of under 5 pixels is a single dash.
 - With more than 600 cells, two may share a color.

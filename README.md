@@ -46,6 +46,10 @@ and `#` begins a comment. Our space is where w is 0. The solid has radius 1, and
 
 If a script ends with `aim`, or a turn or travel with no `over`, the result is drawn as a last frame.
 
+A film is too big if it has more than 10,000 frames, or if its frames times the solid's edges come to
+more than 10,000,000. Every frame counts, including those that `pass` adds. Such a run is a mistake, and
+touches no file. `--big` saves it anyway, and a dry run has no limit.
+
 A run first removes the folder's flipbook.html and its frame-00001.svg, frame-00002.svg and so on. It
 saves the new flipbook last, so a run that's stopped early leaves none. A second run in the same folder
 waits for the first. The command exits with 2 for a mistake in the command line or the script, and with
@@ -69,6 +73,8 @@ how the parts are joined, and not at where they are.
   Cutting and drawing are only tested.
 - Nothing is saved or removed until the solid's name and the whole script have been accepted, or at
   all in a dry run. Which names and scripts are accepted is only tested.
+- Without `--big`, nothing is saved or removed until the film has passed the check of its size. A count
+  of frames and edges is accepted exactly if it's within both limits. Counting the frames is only tested.
 
 **Only tested.**
 - The solids' edges, faces and cells, and the turns, travel and aiming.

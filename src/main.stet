@@ -2,10 +2,12 @@
 import cli
 import io
 import system
+import ./budget { TooBig }
 import ./census
 import ./flipbook
 import ./frames
 import ./picture { Frame }
+import ./polytope { Polytope }
 import ./script { Step }
 import ./slice
 import ./solids { Solid }
@@ -33,6 +35,7 @@ data Options {
   steps: Text?,       // or give the script itself
   out: cli.File?,     // save the frames here, and not in ./frames
   dry_run: Bool,      // only name the shapes, and save nothing
+  big: Bool,          // save a film of over 10,000 frames, or 10,000,000 frames times edges
 } where script is none or steps is none, "give --script or --do, but not both"
 
 Options is cli.Cli {
@@ -72,28 +75,37 @@ fn read_script(options: Options) -> List<Step> {
 
 fn run(options: Options) {
   // No file is touched until the solid's name and the whole script have been accepted.
-  claim before film(_, _, _) { choose_solid returned _ and read_script returned _ }
+  claim before film(_, _, _, _) { choose_solid returned _ and read_script returned _ }
   claim never uses files except [read_script, film]
-  claim before film(_, _, out) {
+  claim before film(_, _, _, out) {
     if options.dry_run { out is none }
   }
 
+  // Nor is any until this film's size has been accepted, which only --big or a dry run skips.
+  claim before film(_, filmed, played, _) {
+    options.big or options.dry_run or budget.check(filmed, played) returned _
+  }
+
+  claim if options.big or options.dry_run { budget.check never called }
+
   choice = choose_solid(options.solid)
   steps = read_script(options)
+  solid = choice.build()
+  if not options.big and not options.dry_run { budget.check(solid, steps) }
+
   folder: Path = options.out?.path() else "frames"
-  film(choice, steps, if options.dry_run { none } else { folder })
+  film(choice.title(), solid, steps, if options.dry_run { none } else { folder })
 }
 
 // Prints each new caption, and saves the frames if there's a folder.
-fn film(choice: Solid, steps: [Step], out: Path?) {
+fn film(title: Str, solid: Polytope, steps: [Step], out: Path?) {
   claim never uses files except [io.make_folders, take_over, io.save]
   claim if out is none {
     io.make_folders never called and take_over never called and io.save never called
   }
 
   if out is some(folder) { io.make_folders(folder) }
-  solid = choice.build()
-  Console.print("{choice.title()}: {solid.summary()}")
+  Console.print("{title}: {solid.summary()}")
   _lock: io.Lock? = if out is some(folder) { take_over(folder) } else { none }
 
   var story = Story()
@@ -106,14 +118,14 @@ fn film(choice: Solid, steps: [Step], out: Path?) {
     }
 
     if out is some(folder) {
-      frame = Frame { title: choice.title(), number, pose, slice: cut, census: counts }
+      frame = Frame { title, number, pose, slice: cut, census: counts }
       frames.save(folder, number, picture.draw(solid, frame))
     }
   })
 
   if out is some(folder) {
     page: Path = "{folder}/{flipbook.file_name}"
-    io.save(page, flipbook.page(choice.title(), story), durable: false)
+    io.save(page, flipbook.page(title, story), durable: false)
     Console.print("saved {story.frame_count.with_noun("frame", "frames")}; to watch, open {page}")
   }
 }
@@ -134,6 +146,10 @@ fn main() -> u8 {
   run(options) catch e {
     return match e {
       BadInput(bad) => io.report(2, "shadows: {system.unquoted_line(bad.message)}")
+      TooBig(limit) => {
+        why = system.unquoted_line(limit.message())
+        io.report(2, "shadows: the film is too big: {why}. --big saves it anyway")
+      }
       io.Error(reason) => io.report(1, "shadows: the frames weren't all saved: {reason}")
     }
   }

@@ -72,6 +72,9 @@ test "a mistake is explained" with scenarios {
     ("-s bad.txt", "line 2, \"turn xq 5\": a plane is one of xy, xz, xw, yz, yw and zw"),
     ("-s missing.txt", "no such file or folder"),
     ("-s pass.txt --do pass", "give --script or --do, but not both"),
+    ("--do 'hold 1000000000000'", "it has more than 10,000 frames. --big saves it anyway"),
+    ("--do 'pass over 72057594037927935'", "it has more than 10,000 frames"),
+    ("100x101", "20,200 edges come to more than 10,000,000. --big saves it anyway"),
   )
   with_tool(() => {
     result = run_command(arguments)
@@ -86,6 +89,8 @@ test "a mistake or a dry run leaves an earlier run's files as they were" with sc
     ("-s bad.txt", 2),
     ("-s missing.txt", 2),
     ("--speed 3", 2),
+    ("--do 'hold 10001'", 2),
+    ("120-cell --do 'hold 9000'", 2),
     ("5-cell -n --do 'hold 1'", 0),
   )
   with_tool(() => {
@@ -151,6 +156,15 @@ test "frames times edges may come to 10,000,000, and no more" with scenarios {
     spare = 10_000_000 / edges - 1
     expect not is_refused("{solid} --do 'hold {spare}; {source}'")
     expect is_refused("{solid} --do 'hold {spare + 1}; {source}'")
+    expect not is_refused("{solid} --do 'hold {spare + 1}; {source}' --big")
+  })
+}
+
+test "a dry run has no limit" with scenarios {
+  with_tool(() => {
+    expect run_command("5-cell -n --do 'hold 10000; travel to 2'").stdout
+      .ends_with("frame 10001  nothing\n")
+    expect run_command("25x40 -n --do 'travel to 2; hold 5001'").stdout.ends_with("  nothing\n")
   })
 }
 

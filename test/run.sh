@@ -38,5 +38,18 @@ expect_exit 2 "$PROGRAM" --do 'turn xq 5' --out never
 expect_text err 'a plane is one of'
 test ! -e never
 
+# A film that's too big makes no folder, however long it is.
+expect_exit 2 "$PROGRAM" --do 'hold 1000000000000' --out never
+expect_text err '--big'
+test ! -e never
+
+# The longest film that needs no --big is saved whole, and so is a longer one with it.
+expect_exit 0 "$PROGRAM" 5-cell --do 'hold 9999; travel to 2'
+expect_text out 'frame 10000  nothing'
+expect_text out 'saved 10,000 frames'
+expect_exit 0 "$PROGRAM" 5-cell --do 'hold 10000; travel to 2' --big
+expect_text out 'saved 10,001 frames'
+expect_text frames/frame-10001.svg '>nothing<'
+
 expect_exit 0 "$PROGRAM" --help
 expect_text out usage

@@ -1,0 +1,37 @@
+// How big a film may be, unless the user asks for a big one.
+import ./polytope { Polytope }
+import ./script { Step }
+import ./timeline
+
+const max_frames = 10_000
+
+// Each frame draws all of the solid's edges, in its shadow.
+const max_edges_drawn = 10_000_000
+
+pub type TooBig = too_many_frames | too_many_edges(in_each_frame: Int)
+
+pub fn TooBig.message(self) -> Text {
+  match self {
+    :too_many_frames => "it has more than {max_frames.with_commas()} frames"
+    :too_many_edges(edges) => {
+      "its frames times the solid's {edges.with_commas()} edges come to more than {max_edges_drawn.with_commas()}"
+    }
+  }
+}
+
+// Fails if the film is too big. It's played with nothing cut or drawn, and only as far as the first
+// frame that's over a limit.
+pub fn check(solid: Polytope, steps: [Step]) {
+  var frames: Size = 0
+  timeline.play(solid, steps, _ => {
+    frames += 1
+    check_counts(frames, solid.edges.size)
+  })
+}
+
+fn check_counts(frames: Size, edges: Size) {
+  claim succeeds == (frames <= 10_000 and frames * edges <= 10_000_000)
+
+  if frames > max_frames { fail TooBig.too_many_frames }
+  if i128(frames) * i128(edges) > max_edges_drawn { fail TooBig.too_many_edges(edges) }
+}

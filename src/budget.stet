@@ -1,6 +1,7 @@
 // How big a film may be, unless the user asks for a big one.
 import ./polytope { Polytope }
 import ./script { Step }
+import ./solids { Solid }
 import ./timeline
 
 const max_frames = 10_000
@@ -22,14 +23,24 @@ pub fn TooBig.message(self) -> Text {
 // Fails if the film is too big. It's played with nothing cut or drawn, and only as far as the first
 // frame that's over a limit.
 pub fn check(solid: Polytope, steps: [Step]) {
-  var frames: Size = 0
+  var frames = 0
   timeline.play(solid, steps, _ => {
     frames += 1
     check_counts(frames, solid.edges.size)
   })
 }
 
-fn check_counts(frames: Size, edges: Size) {
+// Fails if even the frames that the script asks for by number are too many. A pass only adds to
+// them. This doesn't need the solid to be built, which takes minutes for the largest.
+pub fn check_early(choice: Solid, steps: [Step]) {
+  var frames = 0
+  for step in steps {
+    if step is :glide(_, count) | :pass(count) { frames += count }
+    check_counts(frames, choice.edge_count())
+  }
+}
+
+fn check_counts(frames: Int, edges: Size) {
   claim succeeds == (frames <= 10_000 and frames * edges <= 10_000_000)
 
   if frames > max_frames { fail TooBig.too_many_frames }

@@ -86,12 +86,16 @@ fn run(options: Options) {
     options.big or options.dry_run or budget.check(filmed, played) returned _
   }
 
-  claim if options.big or options.dry_run { budget.check never called }
+  claim if options.big or options.dry_run {
+    budget.check_early never called and budget.check never called
+  }
 
   choice = choose_solid(options.solid)
   steps = read_script(options)
+  has_limit = not options.big and not options.dry_run
+  if has_limit { budget.check_early(choice, steps) }
   solid = choice.build()
-  if not options.big and not options.dry_run { budget.check(solid, steps) }
+  if has_limit { budget.check(solid, steps) }
 
   folder: Path = options.out?.path() else "frames"
   film(choice.title(), solid, steps, if options.dry_run { none } else { folder })

@@ -160,6 +160,12 @@ test "frames times edges may come to 10,000,000, and no more" with scenarios {
   })
 }
 
+test "a film that's plainly too big is refused without building its solid" with scenarios {
+  with_tool(() => {
+    expect is_refused(each("1000+1000", "1000x1000", "1000+1000 --do 'hold 1000000000000'"))
+  })
+}
+
 test "a dry run has no limit" with scenarios {
   with_tool(() => {
     expect run_command("5-cell -n --do 'hold 10000; travel to 2'").stdout

@@ -12,13 +12,13 @@ const golden_ratio: F64 = (1 + F64(5).sqrt()) / 2
 
 pub type Sides = Int where 3 <= it <= max_sides
 
-pub table Regular     | title: Str {
-  five_cell           | "5-cell"
-  tesseract           | "tesseract"
-  sixteen_cell        | "16-cell"
-  twenty_four_cell    | "24-cell"
-  hundred_twenty_cell | "120-cell"
-  six_hundred_cell    | "600-cell"
+pub table Regular     | title: Str  | edge_count: Size {
+  five_cell           | "5-cell"    | 10
+  tesseract           | "tesseract" | 32
+  sixteen_cell        | "16-cell"   | 24
+  twenty_four_cell    | "24-cell"   | 96
+  hundred_twenty_cell | "120-cell"  | 1200
+  six_hundred_cell    | "600-cell"  | 720
 }
 
 // One polygon lies in the xy plane and the other in the zw plane. A duoprism sweeps one over the
@@ -47,6 +47,15 @@ pub fn Solid.title(self) -> Text {
     :regular(regular) => regular.title
     :duoprism(first, second) => "{first}x{second} duoprism"
     :duopyramid(first, second) => "{first}+{second} duopyramid"
+  }
+}
+
+// How many edges the solid will have once it's built.
+pub fn Solid.edge_count(self) -> Size {
+  match self {
+    :regular(regular) => regular.edge_count
+    :duoprism(first, second) => 2 * first * second
+    :duopyramid(first, second) => first * second + first + second
   }
 }
 

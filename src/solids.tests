@@ -24,6 +24,19 @@ test "two polygons combine into the solid that the formulas predict" {
     == "{p + q} corners, {p * q + p + q} edges, {2 * p * q} faces, {p * q} cells"
 }
 
+test "a solid's edges are counted rightly before it's built" {
+  solid = Solid.regular(each(Regular.all))
+  expect solid.edge_count() == solid.build().edges.size
+}
+
+type Few = Int where 3 <= it <= 20
+
+test "so are those of any two polygons" (p: Few, q: Few) {
+  for solid in [Solid.duoprism(p, q), Solid.duopyramid(p, q)] {
+    expect solid.edge_count() == solid.build().edges.size
+  }
+}
+
 test "a regular solid's edges are all as long as the nearest corners are apart" {
   solid = Solid.regular(each(Regular.all)).build()
   nearest = solid.corners[1..]

@@ -72,6 +72,7 @@ test "a mistake is explained" with scenarios {
     ("-s bad.txt", "line 2, \"turn xq 5\": a plane is one of xy, xz, xw, yz, yw and zw"),
     ("-s missing.txt", "no such file or folder"),
     ("-s pass.txt --do pass", "give --script or --do, but not both"),
+    ("-n --do 'aim corner' --do 'hold 2'", "--do was given twice"),
     ("--do 'hold 1000000000000'", "it has more than 10,000 frames. --big saves it anyway"),
     ("--do 'pass over 72057594037927935'", "it has more than 10,000 frames"),
     ("100x101", "20,200 edges come to more than 10,000,000. --big saves it anyway"),

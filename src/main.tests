@@ -84,6 +84,37 @@ test "a mistake is explained" with scenarios {
   })
 }
 
+// Each way to give a script, with its option's full name.
+fn script_option() -> (Text, Text) {
+  each(
+    ("--do 'hold 1'", "--do"),
+    ("--do=pass", "--do"),
+    ("-d ''", "--do"),
+    ("--script pass.txt", "--script"),
+    ("-sbad.txt", "--script"),
+  )
+}
+
+test "two scripts are a mistake that names their options, however they're given" with scenarios {
+  (first, second) = (script_option(), script_option())
+  between = each("", "5-cell", "-o one -o two")
+  with_tool(() => {
+    result = run_command("{first.0} {between} {second.0}")
+    expect result.exit_code == 2 and result.stdout == ""
+    message = result.stderr.lines()[0]
+    for name in ["--do", "--script"] {
+      expect message.contains(name) == (name == first.1 or name == second.1)
+    }
+  })
+}
+
+test "other options may be repeated, and the last one counts" with scenarios {
+  with_tool(() => {
+    expect run_command("-n -n --do 'hold 1'").exit_code == 0
+    expect run_command("-o one -o two --do 'hold 1'").stdout.ends_with("open two/flipbook.html\n")
+  })
+}
+
 test "a mistake or a dry run leaves an earlier run's files as they were" with scenarios {
   (arguments, exit_code) = each(
     ("2x5", 2),

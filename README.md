@@ -31,7 +31,7 @@ duopyramid.
     out/shadows 3x5 --do 'travel to -1; turn xw 180 and turn yz 90 and travel to 1 over 90'
 
 ## Scripts
-Give a script with `--do`, or in a file with `--script FILE`. Each step has a line, or ends with `;`,
+Give one script, with `--do` or in a file with `--script FILE`. Each step has a line, or ends with `;`,
 and `#` begins a comment. Our space is where w is 0. The solid has radius 1, and starts centered there.
 
 | Step | What it does |

@@ -31,11 +31,11 @@ const tour = "aim corner; pass; aim cell; travel to 0; turn xw 90 and turn yw 18
 //   hold 12                      stay still
 data Options {
   solid: Text = "tesseract",
-  script: cli.File?,  // read the script from this file
-  steps: Text?,       // or give the script itself
-  out: cli.File?,     // save the frames here, and not in ./frames
-  dry_run: Bool,      // only name the shapes, and save nothing
-  big: Bool,          // save a film of over 10,000 frames, or 10,000,000 frames times edges
+  script: cli.File?,    // read the script from this file
+  steps: Text?,         // or give the script itself
+  out: List<cli.File>,  // save the frames in the last folder given, and not in ./frames
+  dry_run: Bool,        // only name the shapes, and save nothing
+  big: Bool,            // save a film of over 10,000 frames, or 10,000,000 frames times edges
 } where script is none or steps is none, "give --script or --do, but not both"
 
 Options is cli.Cli {
@@ -97,7 +97,7 @@ fn run(options: Options) {
   solid = choice.build()
   if has_limit { budget.check(solid, steps) }
 
-  folder: Path = options.out?.path() else "frames"
+  folder: Path = options.out.last()?.path() else "frames"
   film(choice.title(), solid, steps, if options.dry_run { none } else { folder })
 }
 
@@ -146,7 +146,8 @@ fn take_over(folder: Path) -> io.Lock {
 fn main() -> u8 {
   claim never uses files except [run]
 
-  options = cli.read<Options>("shadows") catch e { return cli.report(e) }
+  // A second script mustn't replace the first. --out is a list, so that it alone can be overridden.
+  options = cli.read<Options>("shadows", reject_repeats: true) catch e { return cli.report(e) }
   run(options) catch e {
     return match e {
       BadInput(bad) => io.report(2, "shadows: {system.unquoted_line(bad.message)}")

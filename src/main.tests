@@ -28,6 +28,13 @@ test "names each shape of a tesseract that passes corner first" with scenarios {
   })
 }
 
+test "a comment ends at a lone CR" with scenarios {
+  with_tool(() => {
+    write_file("steps.txt", "# corner first\raim corner\rpass over 8\r")
+    expect run_command("-n --script steps.txt") == CommandResult { stdout: corner_first }
+  })
+}
+
 test "a slice that only stretches keeps its caption" with scenarios {
   with_tool(() => {
     expect run_command("4x4 -n --do 'turn xw 360 over 40'").stdout.lines()[1..]

@@ -39,3 +39,30 @@ test "a mistake is reported with its line and its step" {
 
   expect false
 }
+
+table LineEnd | chars: Str {
+  lf          | "\n"
+  crlf        | "\r\n"
+  cr          | "\r"
+}
+
+type LineKind = blank | comment | step | step_and_comment
+
+test "every line is read and counted, however each one ends" (lines: List<(LineKind, LineEnd)>) {
+  var source = "", expected = List<Step>()
+  for index, (kind, end) in lines {
+    // An empty line between a CR and an LF would make them one CRLF.
+    if kind is :blank and source.ends_with("\r") and end is :lf { source.add(" ") }
+    if kind is :step | :step_and_comment {
+      source.add("hold {index + 1}")
+      expected.push(:glide(Motion {}, index + 1))
+    }
+
+    if kind is :comment | :step_and_comment { source.add("# pass") }
+    source.add(end.chars)
+  }
+
+  expect parse(source) == expected
+  mistake = Mistake { line: lines.size + 1, step: "spin", problem: :bad_step }
+  expect parse("{source}spin") fails mistake
+}

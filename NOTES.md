@@ -54,6 +54,7 @@
 - `pass` starts just outside our space, wherever the solid was, and leaves it just beyond.
 - `aim` points the w axis through the part, at right angles to it. If a solid has corners, edges, faces
   or cells of several kinds, the script can't choose which.
+- A script's lines may end in LF, CRLF or a lone CR, in any mix. Each counts in a mistake's line number.
 - A second `--do` or `--script` is a mistake. Other options may be repeated, and the last one counts.
 - If a film is over both limits, the message names one of them.
 - A film is refused at once if the numbers in its script are already too big. If only the frames that

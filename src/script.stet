@@ -29,7 +29,8 @@ pub data Mistake { line: Int, step: Text, problem: Problem }
 
 pub fn parse(source: Str) -> List<Step> {
   var steps = List<Step>()
-  for index, line in source.trim_prefix("\u{feff}").lines() {
+  unix_text = source.trim_prefix("\u{feff}").replace("\r\n", "\n").replace("\r", "\n")
+  for index, line in unix_text.lines() {
     (code, _) = line.cut('#')
     for text in code.split(';') {
       if text.is_blank() { continue }

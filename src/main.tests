@@ -73,6 +73,13 @@ test "a corner that's aimed along +w is one radius ahead of the center" with sce
   })
 }
 
+test "twelve triangles aren't passed off as a dodecahedron" with scenarios {
+  with_tool(() => {
+    expect run_command("6+4 -n --do 'hold 10001'").stdout.lines()[1..]
+      == ["frame    1  irregular dodecahedron: 8 corners, 18 edges, 12 faces (12 triangles)"]
+  })
+}
+
 test "a mistake is explained" with scenarios {
   (arguments, message) = each(
     ("2x5", "there's no solid called \"2x5\""),

@@ -52,8 +52,33 @@ test "famous counts get their names" {
     ("8 triangles, 1 heptagon, 1 enneagon", "irregular decahedron"),
     ("6 triangles, 1 quadrilateral", "irregular heptahedron"),
     ("6 quadrilaterals, 2 pentagons", "irregular octahedron"),
+    ("8 quadrilaterals", "irregular octahedron"),
+    ("10 triangles", "irregular decahedron"),
+    ("20 quadrilaterals", "irregular icosahedron"),
+    ("22 triangles", "22-faced solid"),
   )
   expect with_faces(captions.read_face_types(face_types)).name() == expected
+}
+
+// A name of one word that ends in "hedron" promises a well-known solid, so it has to have its
+// faces.
+fn expect_honest_name(census: Census) {
+  name = census.name()
+  if name.contains(" ") or not name.ends_with("hedron") { return }
+  expect (name[..], census.face_list()[..]) is ("tetrahedron", "4 triangles")
+    | ("octahedron", "8 triangles")
+    | ("icosahedron", "20 triangles")
+    | ("cuboctahedron", "8 triangles, 6 quadrilaterals")
+    | ("icosidodecahedron", "20 triangles, 12 pentagons")
+}
+
+test "no faces of one or two types get a well-known solid's name unless they're its faces" {
+  (first, second) = (each(3..=6), each(3..=10))
+  for total in 4..=32 {
+    for count in 0..=total {
+      expect_honest_name(with_faces(List.filled(count, first) + List.filled(total - count, second)))
+    }
+  }
 }
 
 fn with_faces(face_sides: [Int]) -> Census {

@@ -11,9 +11,6 @@
 - **Are 1000 sides worth offering?** `1000+1000` takes about two minutes to build. With hundreds of
   sides, edges crowd out the colors, the list of faces can shrink to 7 pixels, and cells share colors.
   A limit of 100 or so would avoid most of that.
-- **Should any 12 triangles be called a "dodecahedron"?** The slice of `6+4` is, though it's a
-  hexagonal bipyramid, since only mixed faces make a name "irregular". Counts can't tell the real
-  icosahedron from the slice of `10+4` at all.
 - **Should the shadow mark a slice that's a point or a segment?** It doesn't, since it only copies the
   slice's faces.
 
@@ -37,7 +34,7 @@
 ## Other rules
 - A name comes from the counts alone. So "truncated octahedron" means 6 quadrilaterals and 8
   hexagons, however they're shaped or arranged. Counts with no well-known name are named by the
-  number of faces.
+  number of faces, as in "irregular dodecahedron" up to 20 and "22-faced solid" beyond.
 - The shadow is cast by a light that travels with the solid, on its +w side, so only turns change it.
   It's drawn as an opaque solid, with the edges inside it dashed too. A paler copy of the slice's
   faces shows where in it the cut is.

@@ -22,6 +22,10 @@ The command also prints each new shape:
     frame   10  point: 1 corner, 0 edges, 0 faces
     frame   11  nothing
 
+Names go by counts. One that ends in "hedron" and only gives the number of faces begins with
+"irregular", so the 12 triangles of `6+4` are an "irregular dodecahedron". But any 8 triangles are an
+"octahedron" and any 20 an "icosahedron", even the slice of `10+4`, which is a bipyramid.
+
 ## Solids
 Pick `5-cell`, `tesseract`, `16-cell`, `24-cell`, `120-cell` or `600-cell`. Or combine two regular
 polygons of 3 to 1000 sides: `3x5` is the duoprism of a triangle and a pentagon, and `3+5` is their

@@ -82,6 +82,8 @@ fn solid_name(face_types: [(Int, Int)]) -> Text {
   match face_types {
     [(4, 3)] => "tetrahedron"
     [(6, 3)] => "triangular bipyramid"
+    [(8, 3)] => "octahedron"
+    [(20, 3)] => "icosahedron"
     [(6, 4)] => "cuboid"
     [(12, 4)] => "rhombic dodecahedron"
     [(12, 5)] => "pentagonal dodecahedron"
@@ -96,7 +98,7 @@ fn solid_name(face_types: [(Int, Int)]) -> Text {
     [(12, 5), (20, 6)] => "truncated icosahedron"
     [(walls, 4), (2, sides)] if walls == sides => "{polygon_adjective(sides)} prism"
     [(walls, 3), (1, sides)] if walls == sides => "{polygon_adjective(sides)} pyramid"
-    else => polyhedron_name(face_types.sum(face_type => face_type.0), is_mixed: face_types.size > 1)
+    else => polyhedron_name(face_types.sum(face_type => face_type.0))
   }
 }
 
@@ -120,9 +122,9 @@ table greek_prefix(count: Int) -> Str? {
   else => none
 }
 
-fn polyhedron_name(faces: Int, is_mixed: Bool) -> Text {
+fn polyhedron_name(faces: Int) -> Text {
   prefix = greek_prefix(faces) else return "{faces}-faced solid"
-  if is_mixed { "irregular {prefix}hedron" } else { "{prefix}hedron" }
+  "irregular {prefix}hedron"
 }
 
 fn polygon_name(sides: Int) -> Text {

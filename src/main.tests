@@ -235,6 +235,19 @@ test "each saved frame has the caption that was last printed" with scenarios {
   })
 }
 
+test "the shadow shows the first touch and the last, in red" with scenarios {
+  part = each("corner", "edge")
+  with_tool(() => {
+    for number in 1..=frames_saved("tesseract --do 'aim {part}; pass over 4'") {
+      svg = read_file("counted/{frames.file_name(number)}") else panic("the frame is saved")
+      shadow = svg.cut_text("id=\"shadow\"").1?.cut_text("id=\"slice\"").0 else ""
+      is_touch = svg.contains(">point<") or svg.contains(">line segment<")
+      if number == 2 { expect is_touch }
+      expect shadow.contains("#c8442f") == is_touch
+    }
+  })
+}
+
 test "each saved frame is the drawing of the script's pose for it" with scenarios {
   source = "travel to -0.9; turn xw 70 and turn yz 40 and travel to 0.6 over 6"
   solid = Solid.duopyramid(3, 5).build()

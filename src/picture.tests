@@ -135,6 +135,10 @@ fn expect_dashes_show(path: Element) {
   }
 }
 
+const red = "#c8442f"
+
+fn is_red(element: Element) -> Bool { element.get("fill") == red or element.get("stroke") == red }
+
 // The panel has each edge once, dashed if its middle is covered, and a dot on each corner unless
 // they're too many.
 fn expect_wires(
@@ -161,7 +165,7 @@ fn expect_wires(
   expect strokes.sorted() == expected.sorted()
   for path in paths { expect_dashes_show(path) }
 
-  dots = svg.in_group(page, id, "circle").map(dot => svg.point(dot.number("cx"), dot.number("cy")))
+  dots = svg.in_group(page, id, "circle").filter(dot => not is_red(dot)).map(dot => dot.center())
   expect dots.sorted() == if corners.size <= 64 { corners.map(place).sorted() } else { [] }
 }
 
@@ -208,6 +212,43 @@ fn expect_faces(
   expect not names[first_path..].has("polygon")
 }
 
+// If the slice is a point or a segment, the shadow has one mark, on the solid's corners that are in
+// our space. Otherwise it has none. `places` has each corner's place in the shadow.
+fn expect_mark(page: [Element], solid: Polytope, pose: Pose, cut: Slice, places: [Point]) {
+  shadow = page.filter(element => element.get("id") == "shadow")
+  is_touch = cut is :point(_) | :segment(_, _)
+  expect shadow.count(element => is_red(element)) == if is_touch { 1 } else { 0 }
+  expect not page.any(element => element.get("id") == "slice" and is_red(element))
+  at = shadow.find_where(element => is_red(element)) else return
+  (below, mark, above) = (shadow[..at], shadow[at], shadow[at + 1..])
+
+  touching = List
+    .filled_by(places.size, corner => corner)
+    .filter(corner => pose.place(solid.corners[corner]).w.abs() <= 1e-12)
+  if touching is [corner] {
+    // A corner's dot has a radius of up to 3.3 pixels.
+    expect mark.name == "circle" and mark.center() == places[corner] and mark.number("r") > 6.6
+    expect above.is_empty()
+    return
+  }
+
+  [from, to] = touching else panic("a segment has two ends")
+  expect solid.edges.has((from, to))
+  ends = [places[from], places[to]].sorted()
+  expect mark.name == "line" and mark.ends().sorted() == ends
+  expect mark.number("stroke-width") >= 10 and 0.2 < mark.number("stroke-opacity") <= 0.5
+
+  // The edge itself is drawn over its band, and so are the others unless they could bury it.
+  lines_over = above.filter(element => element.name == "path").flat_map(path => path.lines())
+  expect lines_over.any(((a, b)) => [a, b].sorted() == ends)
+  is_crowded = solid.edges.size > 1200
+  expect lines_over.size == if is_crowded { 1 } else { solid.edges.size }
+
+  // A veil under the band fades the crowd there.
+  veils = below.filter(element => element.name == "line").map(veil => veil.ends().sorted())
+  expect veils == if is_crowded { [ends] } else { [] }
+}
+
 // Returns the bars under the drawing on one half of the page. The first is the track.
 fn bars(page: [Element], is_left: Bool) -> List<Element> {
   page.filter(
@@ -231,7 +272,7 @@ fn expect_gauge(page: [Element], solid: Polytope, pose: Pose) {
   shares =
     solid.corners.map(corner => (pose.place(corner).w / 4 + 0.5).clamp(0, 1)).sorted_by(w => w)
   expect spans(bar, track, shares[0], shares[shares.size - 1])
-  expect bar.get("fill") != track.get("fill")
+  expect bar.get("fill") != track.get("fill") and is_red(mark)
 
   (left, length) = (track.number("x"), track.number("width"))
   expect mark.number("x") + mark.number("width") / 2 == left + length / 2
@@ -320,6 +361,7 @@ fn expect_true_frame(solid: Polytope, pose: Pose) {
     point => optics.on_shadow_panel(scene.shadow_of(optics.at_w(point, 0))),
   )
 
+  expect_mark(page, solid, pose, cut, shadow_corners.map(optics.on_shadow_panel))
   expect_gauge(page, solid, pose)
   expect_strip(page, solid, cut)
   expect_caption(page, cut)
@@ -351,6 +393,18 @@ test "a large solid's frame is right" {
   )
 }
 
+// Checks the frames in which the solid first touches our space, and last does.
+fn expect_true_touches(solid: Polytope, pose: Pose) {
+  heights = solid.corners.map(corner => pose.rotate(corner).w).sorted_by(w => w)
+  for w in [heights[0], heights[heights.size - 1]] { expect_true_frame(solid, pose.moved_to(-w)) }
+}
+
+test "a crowded solid's first and last touches are marked" {
+  solid = named(each("120-cell", "600-cell", "24x31", "40+41", "3x1000", "1000+3"))
+  pose = Pose().aimed(solid, each(Part.corner, Part.edge)).turned(:xy, 25).turned(:yz, 40)
+  expect_true_touches(solid, pose)
+}
+
 type Sides = Int where 3 <= it <= 12
 type FewTurns = List<(Plane, i8)> where it.size <= 4
 
@@ -365,4 +419,17 @@ test "a frame is right after any turns and travel" (
   var pose = Pose().moved_to(F64(position) / 120)
   for (plane, steps) in turns { pose = pose.turned(plane, F64(steps) * 7.5) }
   expect_true_frame(solid, pose)
+}
+
+test "the first and last touches are marked after any aim and turns" (
+  p: Sides,
+  q: Sides,
+  is_prism: Bool,
+  part: Part,
+  turns: FewTurns,
+) {
+  solid = (if is_prism { Solid.duoprism(p, q) } else { Solid.duopyramid(p, q) }).build()
+  var pose = Pose().aimed(solid, part)
+  for (plane, steps) in turns { pose = pose.turned(plane, F64(steps) * 7.5) }
+  expect_true_touches(solid, pose)
 }

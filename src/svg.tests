@@ -61,6 +61,12 @@ pub fn Element.outline(self) -> List<Point> {
   (@get("points") else panic("a polygon has points")).words().map(word => read_point(word))
 }
 
+pub fn Element.center(self) -> Point { point(@number("cx"), @number("cy")) }
+
+pub fn Element.ends(self) -> List<Point> {
+  [point(@number("x1"), @number("y1")), point(@number("x2"), @number("y2"))]
+}
+
 pub fn point(x: F64, y: F64) -> Point { (hundredths(x), hundredths(y)) }
 
 fn hundredths(pixels: F64) -> Int {

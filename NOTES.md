@@ -11,8 +11,6 @@
 - **Are 1000 sides worth offering?** `1000+1000` takes about two minutes to build. With hundreds of
   sides, edges crowd out the colors, the list of faces can shrink to 7 pixels, and cells share colors.
   A limit of 100 or so would avoid most of that.
-- **Should the shadow mark a slice that's a point or a segment?** It doesn't, since it only copies the
-  slice's faces.
 
 ## Rules that must always hold
 1. Every solid slice is closed and in one piece: each edge joins exactly two faces, each face has
@@ -30,6 +28,8 @@
    Frames aren't synced to the disk, so this isn't promised after a power cut.
 8. Without `--big`, no run saves a film of more than 10,000 frames, or whose frames times the solid's
    edges come to more than 10,000,000. No film within both limits is refused for its size.
+9. If the slice is a point or a segment, the shadow's mark is on exactly the corner or edge that's in
+   our space. No other frame has a mark.
 
 ## Other rules
 - A name comes from the counts alone. So "truncated octahedron" means 6 quadrilaterals and 8
@@ -38,6 +38,8 @@
 - The shadow is cast by a light that travels with the solid, on its +w side, so only turns change it.
   It's drawn as an opaque solid, with the edges inside it dashed too. A paler copy of the slice's
   faces shows where in it the cut is.
+- A red spot is drawn over everything in the shadow, and a band under all of its edges. But with more
+  than 1,200 edges, which could bury it, the band is under its own edge alone, and fades the others.
 - The gauge under the shadow shows the stretch of w that the solid covers, cut off at -2 and 2.
 - The strip under the slice has a fixed slot for each cell, in the cell's color while it gives a
   face, even a hidden one. A flat slice fills two, for its front and its back.

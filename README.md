@@ -2,7 +2,8 @@
 
 Turns a four-dimensional solid and carries it through ordinary space. Each SVG frame shows the
 solid's shadow beside its three-dimensional slice, with hidden edges dashed, the faces counted and
-the shape named. A face has the color of the cell that it was cut from.
+the shape named. A face has the color of the cell that it was cut from. If the slice is only a point or
+a segment, the shadow marks that corner with a red spot, or that edge with a pale red band.
 
     stet release -o out/shadows
     out/shadows
@@ -86,8 +87,8 @@ how the parts are joined, and not at where they are.
   with a plain version, even with corners exactly in our space or a hair away. Where corners are as close
   as rounding error, an instant's shape can be missed (see NOTES.md), but a journey never goes back.
 - What's in the SVG. Frames are read back, and compared with rays cast at the solid: each edge's place
-  and dashes, and each face's place and color, in the slice and in its paler copy. Their gauge, strip of
-  cells and captions are checked too. That covers the six regular solids, two polygons of up to about
+  and dashes, and each face's place and color, in the slice and in its paler copy. Their red mark, gauge,
+  strip of cells and captions are checked too. That covers the six regular solids, two polygons of up to about
   30 sides, and a triangle with one of up to 1000, but not poses with a corner a hair from our space.
 - The shapes' names, and that the caption which is printed is the one that's drawn.
 - That different counts give different captions, by reading the counts back from the words, for faces

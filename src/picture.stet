@@ -16,8 +16,16 @@ data Panel { x: F64, y: F64, scale: F64 }
 const shadow_panel = Panel { x: 305, y: 332, scale: 205 }
 const slice_panel = Panel { x: 895, y: 332, scale: 228 }
 
+const paper = "#fffdf9"
+
+// The color of what's in our space, on the gauge and in the shadow.
+const our_space_red = "#c8442f"
+
 // Past this many corners, dots would only clutter a drawing.
 const max_dots = 64
+
+// Past this many edges, their ink could bury a band that was under them all.
+const max_lines_over_band = 1200
 
 // The length of a dash, and of the gap after it.
 const dash: F64 = 5
@@ -49,18 +57,50 @@ pub fn draw(solid: Polytope, frame: Frame) -> Text {
 
 fn backdrop(panel: Panel, label: Str) -> Html {
   """
-    <rect x="{panel.x - 281}" y="58" width="562" height="570" rx="14" fill="#fffdf9"/>
+    <rect x="{panel.x - 281}" y="58" width="562" height="570" rx="14" fill="{paper}"/>
     <text x="{panel.x - 261}" y="86" font-size="13" letter-spacing="2" fill="#6b7183">{label}</text>
     """
 }
 
-// The slice is cast along with the solid, to show where in it the cut is.
+// The slice is cast along with the solid, to show where in it the cut is. A point or a segment has
+// no faces to cast, so its corner or edge is marked.
 fn shadow(solid: Polytope, pose: Pose, cut: Sketch) -> Html {
-  outline = wires(shadow_panel, sketch.of_shadow(solid, pose))
-  if cut.dots.is_empty() { return outline }
+  drawing = sketch.of_shadow(solid, pose)
+  match cut.dots {
+    [] => wires(shadow_panel, drawing)
+    [_] => with_spot(drawing, slice.nearest_corner(solid, pose))
+    [_, _] => with_band(drawing, slice.nearest_edge(solid, pose))
+    else => {
+      inset = Panel {
+        ..shadow_panel,
+        scale: shadow_panel.scale * sketch.magnification(-pose.position),
+      }
 
-  inset = Panel { ..shadow_panel, scale: shadow_panel.scale * sketch.magnification(-pose.position) }
-  "<g opacity='0.6'>{faces(inset, cut.patches)}</g>{outline}"
+      "<g opacity='0.6'>{faces(inset, cut.patches)}</g>{wires(shadow_panel, drawing)}"
+    }
+  }
+}
+
+// The spot goes on top, where no crowd of edges can bury it.
+fn with_spot(drawing: Sketch, corner: Int) -> Html {
+  (x, y) = shadow_panel.place(drawing.dots[corner])
+  "{wires(shadow_panel, drawing)}<circle cx='{x}' cy='{y}' r='8' fill='{our_space_red}'/>"
+}
+
+fn with_band(take drawing: Sketch, edge: Int) -> Html {
+  band = stripe(drawing.lines[edge], our_space_red, opacity: 0.4)
+  if drawing.lines.size <= max_lines_over_band { return "{band}{wires(shadow_panel, drawing)}" }
+
+  // The other edges go underneath, and are faded where the band crosses them.
+  width = pen_width(drawing)
+  own = drawing.lines.remove(edge)
+  veil = stripe(own, paper, opacity: 0.8)
+  "{paths(shadow_panel, drawing.lines, width)}{veil}{band}{paths(shadow_panel, [own], width)}"
+}
+
+fn stripe(line: Line, color: Str, opacity: F64) -> Html {
+  ((x1, y1), (x2, y2)) = (shadow_panel.place(line.from), shadow_panel.place(line.to))
+  "<line x1='{x1}' y1='{y1}' x2='{x2}' y2='{y2}' stroke='{color}' stroke-width='16' stroke-opacity='{opacity}'/>"
 }
 
 // Faces aren't shaded, so that each has exactly its cell's color.
@@ -75,12 +115,13 @@ fn faces(panel: Panel, patches: [Patch]) -> Html {
   Html.join(polygons)
 }
 
-fn wires(panel: Panel, drawing: Sketch) -> Html {
-  // A crowded drawing gets a finer pen.
-  width = (12 / F64(max(drawing.lines.size, 30)).sqrt()).max_ignoring_nan(0.7)
-  hidden = path(panel, drawing.lines.filter(line => line.is_hidden), join_below: 2 * dash)
-  in_view = path(panel, drawing.lines.filter(line => not line.is_hidden), join_below: 0)
+// A crowded drawing gets a finer pen.
+fn pen_width(drawing: Sketch) -> F64 {
+  (12 / F64(max(drawing.lines.size, 30)).sqrt()).max_ignoring_nan(0.7)
+}
 
+fn wires(panel: Panel, drawing: Sketch) -> Html {
+  width = pen_width(drawing)
   var dots = List<Html>()
   if drawing.dots.size <= max_dots {
     for dot in drawing.dots {
@@ -89,10 +130,15 @@ fn wires(panel: Panel, drawing: Sketch) -> Html {
     }
   }
 
+  "{paths(panel, drawing.lines, width)}\n{dots}"
+}
+
+fn paths(panel: Panel, lines: [Line], width: F64) -> Html {
+  hidden = path(panel, lines.filter(line => line.is_hidden), join_below: 2 * dash)
+  in_view = path(panel, lines.filter(line => not line.is_hidden), join_below: 0)
   """
     <path d="{hidden}" fill="none" stroke="#1f2637" stroke-width="{(width * 0.7).round_to(2)}" stroke-opacity="0.65" stroke-dasharray="{dash} {dash}"/>
     <path d="{in_view}" fill="none" stroke="#1f2637" stroke-width="{width.round_to(2)}"/>
-    {dots}
     """
 }
 
@@ -128,7 +174,7 @@ fn gauge(solid: Polytope, pose: Pose) -> Html {
   """
     <rect x="45" y="588" width="520" height="10" fill="#ece8df"/>
     <rect x="{left.round_to(2)}" y="588" width="{(right - left).round_to(2)}" height="10" fill="#8792ad"/>
-    <rect x="304" y="582" width="2" height="22" fill="#c8442f"/>
+    <rect x="304" y="582" width="2" height="22" fill="{our_space_red}"/>
     <g font-size="12" fill="#6b7183"><text x="45" y="617">−w</text><text x="305" y="617" text-anchor="middle">our space</text><text x="565" y="617" text-anchor="end">+w</text></g>
     """
 }

@@ -49,6 +49,18 @@ pub fn cut(solid: Polytope, pose: Pose) -> Slice {
   }
 }
 
+// If the slice is a point, it's the corner with this index.
+pub fn nearest_corner(solid: Polytope, pose: Pose) -> Int {
+  solid.corners.find_min_by(corner => pose.place(corner).w.abs()) else panic("a solid has corners")
+}
+
+// If the slice is a segment, it's the edge with this index.
+pub fn nearest_edge(solid: Polytope, pose: Pose) -> Int {
+  misses = solid.corners.map(corner => pose.place(corner).w.abs())
+  solid.edges.find_min_by(((from, to)) => max(misses[from], misses[to]))
+    else panic("a solid has edges")
+}
+
 // Returns the w to cut at, which is nearly always 0. But if a face is tilted by a hair, some of its
 // corners may count as touching and others not, in a pattern that no flat cut could make. Then the
 // cut moves to a gap, where every corner is plainly on one side. It's always the nearest gap, or a

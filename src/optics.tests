@@ -39,9 +39,21 @@ pub fn Scene.shadow_of(self, point: Vec4) -> Vec3 {
 // is ever inside all the walls at once.
 pub fn Scene.shadow_covers(self, point: Vec3) -> Bool {
   ray = at_w(point + toward_camera.scale(short_step), @position) - @light()
+  gets_inside(@walls.map(wall => (wall.limit - wall.normal.dot(@light()), wall.normal.dot(ray))))
+}
+
+// The same for a point of the solid that's in these cells' walls, as the step shrinks to nothing.
+pub fn Scene.shadow_covers_in(self, cells: [Int], point: Vec4) -> Bool {
+  normals = cells.map(cell => @walls[cell].normal)
+  gets_inside(
+    normals.map(normal => (-normal.xyz().dot(toward_camera), normal.dot(point - @light())))
+  )
+}
+
+// Each wall has the room that a ray starts with inside it, and how fast the ray uses that up.
+fn gets_inside(walls: [(F64, F64)]) -> Bool {
   var enters = -F64.infinity(), leaves = F64.infinity()
-  for wall in @walls {
-    (room, slope) = (wall.limit - wall.normal.dot(@light()), wall.normal.dot(ray))
+  for (room, slope) in walls {
     if slope < 0 {
       enters = max(enters, room / slope)
     } else {
@@ -59,6 +71,11 @@ fn Wall.is_level(self) -> Bool { @normal.xyz().length() < 1e-9 }
 pub fn Scene.slice_covers(self, point: Vec3) -> Bool {
   in_front = at_w(point + toward_camera.scale(short_step), 0)
   @walls.all(wall => wall.is_level() or wall.normal.dot(in_front) < wall.limit)
+}
+
+// The same for a point that's in these cells' walls, as the step shrinks to nothing.
+pub fn Scene.slice_covers_in(self, cells: [Int]) -> Bool {
+  cells.all(cell => @walls[cell].normal.xyz().dot(toward_camera) < 0)
 }
 
 // Returns the cell whose wall a ray from the camera enters by, on its way to this point. The ray is

@@ -2,6 +2,7 @@ import ./captions
 import ./optics { Scene }
 import ./polytope { Edge }
 import ./pose { Part, Plane }
+import ./sight { SeenFace, Sight, wireframe }
 import ./solids { Solid }
 import ./space { Vec3 }
 import ./svg { Element, Point }
@@ -104,16 +105,6 @@ test "in every frame, a face is painted in the color of the cell that's seen the
   }
 }
 
-// A slice's corners, and the edges between them.
-fn wireframe(cut: Slice) -> (List<Vec3>, List<Edge>) {
-  match cut {
-    :nothing => ([], [])
-    :point(point) => ([point], [])
-    :segment(from, to) => ([from, to], [(0, 1)])
-    :polygon(shell) | :solid(shell) => (shell.corners, shell.edges)
-  }
-}
-
 // A line's two ends in rising order, and whether it's dashed.
 type Stroke = (Point, Point, Bool)
 
@@ -139,51 +130,24 @@ const red = "#c8442f"
 
 fn is_red(element: Element) -> Bool { element.get("fill") == red or element.get("stroke") == red }
 
-// The panel has each edge once, dashed if its middle is covered, and a dot on each corner unless
+// The panel has each edge once, dashed if it's covered, and a dot on each corner unless
 // they're too many.
-fn expect_wires(
-  page: [Element],
-  id: Str,
-  corners: [Vec3],
-  edges: [Edge],
-  place: fn(Vec3) -> Point,
-  is_covered: fn(Vec3) -> Bool,
-) {
+fn expect_wires(page: [Element], id: Str, places: [Point], edges: [Edge], is_covered: [Bool]) {
   paths = svg.in_group(page, id, "path")
   expect paths.all(path => path.get("stroke") == "#1f2637" and path.number("stroke-width") > 0.4)
   strokes = paths.flat_map(
     path => path.lines()
       .map(((from, to)) => stroke(from, to, path.get("stroke-dasharray") is not none))
   )
-  expected = edges.map(
-    ((from, to)) => stroke(
-      place(corners[from]),
-      place(corners[to]),
-      is_covered(corners[from].mix(corners[to], 0.5)),
-    )
+  expected = List.filled_by(
+    edges.size,
+    at => stroke(places[edges[at].0], places[edges[at].1], is_covered[at]),
   )
   expect strokes.sorted() == expected.sorted()
   for path in paths { expect_dashes_show(path) }
 
   dots = svg.in_group(page, id, "circle").filter(dot => not is_red(dot)).map(dot => dot.center())
-  expect dots.sorted() == if corners.size <= 64 { corners.map(place).sorted() } else { [] }
-}
-
-// A face that the camera sees, and the cell that it's seen to be part of.
-data SeenFace { cell: Int, corners: List<Vec3> }
-
-fn seen_faces(scene: Scene, cut: Slice) -> List<SeenFace> {
-  rings = match cut {
-    :solid(shell) => shell.faces.map(face => face.corners.map(corner => shell.corners[corner]))
-    :polygon(shell) => [shell.faces[0].corners.map(corner => shell.corners[corner])]
-    :nothing | :point(_) | :segment(_, _) => []
-  }
-
-  rings.filter_map(corners => {
-    middle = corners[0].mix(corners[1], 0.5).mix(corners[2], 0.5)
-    if scene.slice_covers(middle) { return none }
-    SeenFace { cell: scene.cell_seen_at(middle), corners }
-  })
+  expect dots.sorted() == if places.size <= 64 { places.sorted() } else { [] }
 }
 
 // A polygon's color and sides, which don't depend on where its outline starts or which way it runs.
@@ -328,40 +292,38 @@ fn expect_caption(page: [Element], cut: Slice) {
 }
 
 fn expect_true_frame(solid: Polytope, pose: Pose) {
-  (page, scene, cut) =
-    (svg.elements(drawn(solid, pose)), Scene(solid, pose), slice.cut(solid, pose))
+  cut = slice.cut(solid, pose)
+  (by_rays, by_walls) = (sight.by_rays(solid, pose, cut), sight.by_walls(solid, pose, cut))
+  expect_frame(solid, pose, cut, by_rays)
+  expect by_walls.shadow_covers == by_rays.shadow_covers
+  expect by_walls.slice_covers == by_rays.slice_covers
+  expect by_walls.faces.map(face => face.cell) == by_rays.faces.map(face => face.cell)
+}
 
-  shadow_corners = solid.corners.map(corner => scene.shadow_of(pose.place(corner)))
-  expect_wires(
-    page,
-    "shadow",
-    shadow_corners,
-    solid.edges,
-    optics.on_shadow_panel,
-    point => scene.shadow_covers(point),
-  )
+// For a pose that's too fine for rays.
+fn expect_true_fine_frame(solid: Polytope, pose: Pose) {
+  cut = slice.cut(solid, pose)
+  expect_frame(solid, pose, cut, sight.by_walls(solid, pose, cut))
+}
+
+fn expect_frame(solid: Polytope, pose: Pose, cut: Slice, seen: Sight) {
+  (page, scene) = (svg.elements(drawn(solid, pose)), Scene(solid, pose))
+  places = solid.corners.map(corner => optics.on_shadow_panel(scene.shadow_of(pose.place(corner))))
+  expect_wires(page, "shadow", places, solid.edges, seen.shadow_covers)
 
   (corners, edges) = wireframe(cut)
-  expect_wires(
-    page,
-    "slice",
-    corners,
-    edges,
-    optics.on_slice_panel,
-    point => scene.slice_covers(point),
-  )
+  expect_wires(page, "slice", corners.map(optics.on_slice_panel), edges, seen.slice_covers)
 
-  seen = seen_faces(scene, cut)
-  expect_faces(page, "slice", seen, opacity: none, optics.on_slice_panel)
+  expect_faces(page, "slice", seen.faces, opacity: none, optics.on_slice_panel)
   expect_faces(
     page,
     "shadow",
-    seen,
+    seen.faces,
     opacity: "0.6",
     point => optics.on_shadow_panel(scene.shadow_of(optics.at_w(point, 0))),
   )
 
-  expect_mark(page, solid, pose, cut, shadow_corners.map(optics.on_shadow_panel))
+  expect_mark(page, solid, pose, cut, places)
   expect_gauge(page, solid, pose)
   expect_strip(page, solid, cut)
   expect_caption(page, cut)
@@ -432,4 +394,11 @@ test "the first and last touches are marked after any aim and turns" (
   var pose = Pose().aimed(solid, part)
   for (plane, steps) in turns { pose = pose.turned(plane, F64(steps) * 7.5) }
   expect_true_touches(solid, pose)
+}
+
+test "a cell that's a hair from level still shows its face" {
+  (solid, pose) = (named("tesseract"), Pose().turned(:xw, 0.00001).moved_to(0.5))
+  page = svg.elements(drawn(solid, pose))
+  expect svg.in_group(page, "slice", "polygon").size == 3
+  expect_true_fine_frame(solid, pose)
 }

@@ -89,7 +89,10 @@ how the parts are joined, and not at where they are.
 - What's in the SVG. Frames are read back, and compared with rays cast at the solid: each edge's place
   and dashes, and each face's place and color, in the slice and in its paler copy. Their red mark, gauge,
   strip of cells and captions are checked too. That covers the six regular solids, two polygons of up to about
-  30 sides, and a triangle with one of up to 1000, but not poses with a corner a hair from our space.
+  30 sides, and a triangle with one of up to 1000.
+- The same, where a corner is a hair from our space or an edge is a hair from coming into view. That's
+  too fine for rays, so what's hidden is worked out from the walls that each part lies in. The tests go
+  up to a triangle with a polygon of 300 sides.
 - The shapes' names, and that the caption which is printed is the one that's drawn.
 - That different counts give different captions, by reading the counts back from the words, for faces
   of 3 to 1002 sides.

@@ -402,3 +402,95 @@ test "a cell that's a hair from level still shows its face" {
   expect svg.in_group(page, "slice", "polygon").size == 3
   expect_true_fine_frame(solid, pose)
 }
+
+type Digits = Int where 3 <= it <= 14
+
+// A very small number, of any size from well below the slice's tolerances to well above them.
+data Hair { steps: i8, digits: Digits }
+
+fn Hair.size(self) -> F64 { F64(@steps) * F64(10).powi(-@digits) }
+
+type FewHairs = List<(Plane, Hair)> where it.size <= 4
+
+test "a frame is right when corners are only a hair away" (
+  p: Sides,
+  q: Sides,
+  is_prism: Bool,
+  part: Part,
+  turns: FewHairs,
+  corner: u8,
+  miss: Hair,
+) {
+  solid = (if is_prism { Solid.duoprism(p, q) } else { Solid.duopyramid(p, q) }).build()
+  var pose = Pose().aimed(solid, part)
+  for (plane, degrees) in turns { pose = pose.turned(plane, degrees.size()) }
+  arrival = -pose.rotate(solid.corners[Int(corner) % solid.corners.size]).w
+  for gap in [0, miss.size()] { expect_true_fine_frame(solid, pose.moved_to(arrival + gap)) }
+}
+
+// Tilts the solid by hairs of every size, in these proportions, and checks it at the corners that
+// arrive first and last, and a hair inside them.
+fn expect_true_when_tilted(solid: Polytope, part: Part, xw: F64, yw: F64, zw: F64) {
+  for digits in [3, 5, 7, 9, 10, 11] {
+    hair = F64(10).powi(-digits)
+    pose =
+      Pose().aimed(solid, part).turned(:xw, xw * hair).turned(:yw, yw * hair).turned(:zw, zw * hair)
+    heights = solid.corners.map(corner => pose.rotate(corner).w).sorted_by(w => w)
+    (low, high) = (heights[0], heights[heights.size - 1])
+    for w in [low, low + hair / 100, high - hair / 100, high] {
+      expect_true_fine_frame(solid, pose.moved_to(-w))
+    }
+  }
+}
+
+test "a frame is right when the solid is tilted by a hair, in any direction" {
+  solid = named(each("5-cell", "tesseract", "16-cell", "24-cell"))
+  (xw, yw, zw) = (each(-3.0, 0.0, 3.0), each(0.0, 7.0), each(0.0, -1.0))
+  expect_true_when_tilted(solid, each(Part.all), xw, yw, zw)
+}
+
+test "a large solid's frame is right when it's tilted by a hair" {
+  set_time_limit(120s)
+  solid = named(each("120-cell", "600-cell", "3x300", "300+3"))
+  expect_true_when_tilted(solid, each(Part.all), xw: 3, yw: 7, zw: 1)
+}
+
+// Returns an angle between these two at which `look` changes, to within rounding error.
+fn find_change<T: Equal>(from: F64, to: F64, look: fn(F64) -> T) -> F64 {
+  var low = from, high = to
+  start = look(from)
+  for _ in 0..50 {
+    middle = (low + high) / 2
+    if look(middle) == start { low = middle } else { high = middle }
+  }
+
+  low
+}
+
+// An edge comes into view as a face turns edge on to the camera, or a cell to the light.
+test "a frame is right a hair before and after an edge comes into view" {
+  solid = named(each("5-cell", "tesseract", "3+4"))
+  plane = each(Plane.xz, Plane.yw)
+  lopsided = Pose().turned(:xw, 17).turned(:yw, 29).turned(:zw, 41).moved_to(0.1)
+  var changes = 0
+  for degrees in 0..360 by 10 {
+    (from, to) = (F64(degrees), F64(degrees + 10))
+    if edges_seen(solid, lopsided.turned(plane, from))
+        == edges_seen(solid, lopsided.turned(plane, to)) {
+      continue
+    }
+
+    changes += 1
+    angle = find_change(from, to, at => edges_seen(solid, lopsided.turned(plane, at)))
+    for hair in [1e-5, -1e-5, 1e-10, -1e-10] {
+      expect_true_fine_frame(solid, lopsided.turned(plane, angle + hair))
+    }
+  }
+
+  expect changes >= 8
+}
+
+fn edges_seen(solid: Polytope, pose: Pose) -> (List<Bool>, List<Bool>) {
+  seen = sight.by_walls(solid, pose, slice.cut(solid, pose))
+  (seen.shadow_covers, seen.slice_covers)
+}

@@ -1,17 +1,5 @@
 # Notes
 
-## Open questions about the spec
-- **What is a face's type?** Here it's the number of sides, so a square and a rhombus are one type.
-  The caption may follow only the counts, so a cube and a slanted box share the name "cuboid".
-- **What does "combining two polygons" make?** Both usual answers are offered: the duoprism (their
-  product) and the duopyramid (their sum). The polygons are regular.
-- **Whose color has a face that lies between two cells, exactly in our space?** That of the cell
-  on the +w side. If a whole cell lies in our space, its faces take its neighbors' colors, which
-  they keep as the solid moves further in.
-- **Are 1000 sides worth offering?** `1000+1000` takes about two minutes to build. With hundreds of
-  sides, edges crowd out the colors, the list of faces can shrink to 7 pixels, and cells share colors.
-  A limit of 100 or so would avoid most of that.
-
 ## Rules that must always hold
 1. Every solid slice is closed and in one piece: each edge joins exactly two faces, each face has
    three different corners or more, the faces use exactly the slice's corners, and corners minus
@@ -32,6 +20,12 @@
    our space. No other frame has a mark.
 
 ## Other rules
+- A face's type is its number of sides, so a square and a rhombus are one type, and a cube and a
+  slanted box are both a "cuboid".
+- Two regular polygons combine into either a duoprism (their product) or a duopyramid (their sum).
+- A face that lies between two cells, exactly in our space, has the color of the one on the +w side. If
+  a whole cell lies in our space, its faces take its neighbors' colors, which they keep as the solid
+  moves further in.
 - A name comes from the counts alone. So "truncated octahedron" means 6 quadrilaterals and 8
   hexagons, however they're shaped or arranged. Counts with no well-known name are named by the
   number of faces, as in "irregular dodecahedron" up to 20 and "22-faced solid" beyond.
@@ -47,7 +41,7 @@
   too close to call, if they don't all touch at once or if the next is less than 10,000 times their
   spread away. Then the cut is moved to the nearest gap, by at most 1e-7, and that instant's own
   shape isn't shown.
-- A polygon has at most 1000 sides, since a rounder one comes too near those tolerances.
+- A polygon may have up to 1000 sides. A rounder one would come too near those tolerances.
 - Turns that are joined by `and` apply in the order written, each by the same fraction of its angle.
 - A step's first frame is already one frame into its motion, so a full turn loops with no repeat.
 - `pass` starts just outside our space, wherever the solid was, and leaves it just beyond.

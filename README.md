@@ -79,7 +79,8 @@ how the parts are joined, and not at where they are.
 - Nothing is saved or removed until the solid's name and the whole script have been accepted, or at
   all in a dry run. Which names and scripts are accepted is only tested.
 - Without `--big`, nothing is saved or removed until the film has passed the check of its size. A count
-  of frames and edges is accepted exactly if it's within both limits. Counting the frames is only tested.
+  of frames and edges is accepted exactly if it's within both limits. That the check goes by the
+  film's true counts is only tested.
 
 **Only tested.**
 - The solids' edges, faces and cells, and the turns, travel and aiming.

@@ -89,8 +89,8 @@ how the parts are joined, and not at where they are.
   as rounding error, an instant's shape can be missed (see NOTES.md), but a journey never goes back.
 - What's in the SVG. Frames are read back, and compared with rays cast at the solid: each edge's place
   and dashes, and each face's place and color, in the slice and in its paler copy. Their red mark, gauge,
-  strip of cells and captions are checked too. That covers the six regular solids, two polygons of up to about
-  30 sides, and a triangle with one of up to 1000.
+  strip of cells and captions are checked too. That covers the six regular solids, two polygons of up
+  to about 30 sides, and a triangle with one of up to 1000.
 - The same, where a corner is a hair from our space or an edge is a hair from coming into view. That's
   too fine for rays, so what's hidden is worked out from the walls that each part lies in. The tests go
   up to a triangle with a polygon of 300 sides.

@@ -1,5 +1,11 @@
 # Notes
 
+## Open questions
+- How thin may a glue tab be trimmed? On a very round slice, the two halves of an edge can lie a hair
+  apart, with no room for a tab between them. For now a tab is at least 1 mm deep, and a face that
+  would lie on that much of one counts as an overlap, so it goes in another piece. A larger minimum
+  would be easier to glue, and would make more pieces.
+
 ## Rules that must always hold
 1. Every solid slice is closed and in one piece: each edge joins exactly two faces, each face has
    three different corners or more, the faces use exactly the slice's corners, and corners minus
@@ -11,13 +17,20 @@
 4. Each face has its parent cell's color, and a cell has the same color in every frame.
 5. An edge is dashed if it's hidden, and only then.
 6. A mistake in the command or the script is reported before any file is touched. So is a film
-   that's too big.
-7. A folder never mixes two runs' frames, and has a flipbook only if all of that run's are there.
-   Frames aren't synced to the disk, so this isn't promised after a power cut.
+   that's too big, and a net that can't be made.
+7. A folder never mixes two runs' frames, or holds one run's nets beside another's frames. It has a
+   flipbook only if all of that run's frames and nets are there. Files aren't synced to the disk, so
+   this isn't promised after a power cut.
 8. Without `--big`, no run saves a film of more than 10,000 frames, or whose frames times the solid's
    edges come to more than 10,000,000. No film within both limits is refused for its size.
 9. If the slice is a point or a segment, the shadow's mark is on exactly the corner or edge that's in
    our space. No other frame has a mark.
+10. A net folds into exactly its frame's slice, and not its mirror image. Each face is there once, at
+    true size and in its cell's color, and the halves with one number meet.
+11. A cut edge of 5 mm or more has a number of its own at both halves, and a tab on exactly one.
+12. No face or tab overlaps another, or leaves its sheet. A net is only split to keep to that.
+13. No run saves nets with more than 2,000 faces in all, even with `--big`.
+14. The frames and the flipbook are the same with or without `--net`.
 
 ## Other rules
 - A face's type is its number of sides, so a square and a rhombus are one type, and a cube and a
@@ -48,9 +61,13 @@
 - `aim` points the w axis through the part, at right angles to it. If a solid has corners, edges, faces
   or cells of several kinds, the script can't choose which.
 - A script's lines may end in LF, CRLF or a lone CR, in any mix. Each counts in a mistake's line number.
-- A second `--do` or `--script` is a mistake. Other options may be repeated, and the last one counts.
+- A second `--do`, `--script`, `--net` or `--radius` is a mistake. Other options may be repeated, and
+  the last one counts.
 - If a film is over both limits, the message names one of them.
 - A film is refused at once if the numbers in its script are already too big. If only the frames that
   `pass` adds or a last frame take it over, the solid is built first, which is two minutes for `1000+1000`.
 - Dashes run on from one short hidden edge to the next. A lone one of under 5 pixels is a single dash.
 - With more than 600 cells, two may share a color.
+- A frame that's listed twice in `--net` counts once toward the 2,000 faces.
+- A length or a volume that's halfway between two tenths is rounded up. A slice that's too small to
+  fold still gets its net, and may measure 0.0.

@@ -6,6 +6,7 @@ import ./budget { TooBig }
 import ./census
 import ./flipbook
 import ./frames
+import ./measure { Radius }
 import ./picture { Frame }
 import ./polytope { Polytope }
 import ./script { Step }
@@ -13,6 +14,7 @@ import ./slice
 import ./solids { Solid }
 import ./story { Story }
 import ./timeline
+import ./wanted { BadNet }
 
 const tour = "aim corner; pass; aim cell; travel to 0; turn xw 90 and turn yw 180 over 48"
 
@@ -36,17 +38,26 @@ data Options {
   out: List<cli.File>,  // save the frames in the last folder given, and not in ./frames
   dry_run: Bool,        // only name the shapes, and save nothing
   big: Bool,            // save a film of over 10,000 frames, or 10,000,000 frames times edges
-} where script is none or steps is none, "give --script or --do, but not both"
+  net: Text?,           // make paper nets of the slices in these frames, as in 3,5,6
+  radius: Radius?,      // the solid's radius in the nets, from 10 to 80 mm (50 if it isn't given)
+}
+  where script is none or steps is none, "give --script or --do, but not both",
+    radius is none or net is not none, "--radius needs --net"
 
 Options is cli.Cli {
   solid as "SOLID",
   script as "-s --script FILE",
   steps as "-d --do STEPS",
   out as "-o --out FOLDER",
-  dry_run as "-n --dry-run"
+  dry_run as "-n --dry-run",
+  net as "--net FRAMES",
+  radius as "--radius MM"
 }
 
 type BadInput { message: Text }
+
+// The frames that get a net, each with its number of faces.
+data Nets { faces_by_frame: Map<Int, Size>, radius: Radius }
 
 fn choose_solid(name: Str) -> Solid {
   claim if succeeds { solids.parse(name) == result }
@@ -75,14 +86,14 @@ fn read_script(options: Options) -> List<Step> {
 
 fn run(options: Options) {
   // No file is touched until the solid's name and the whole script have been accepted.
-  claim before film(_, _, _, _) { choose_solid returned _ and read_script returned _ }
+  claim before film(_, _, _, _, _) { choose_solid returned _ and read_script returned _ }
   claim never uses files except [read_script, film]
-  claim before film(_, _, _, out) {
+  claim before film(_, _, _, _, out) {
     if options.dry_run { out is none }
   }
 
   // Nor is any until this film's size has been accepted, which only --big or a dry run skips.
-  claim before film(_, filmed, played, _) {
+  claim before film(_, filmed, played, _, _) {
     options.big or options.dry_run or budget.check(filmed, played) returned _
   }
 
@@ -92,17 +103,23 @@ fn run(options: Options) {
 
   choice = choose_solid(options.solid)
   steps = read_script(options)
+  request = options.net.map(list => wanted.parse(list))
   has_limit = not options.big and not options.dry_run
   if has_limit { budget.check_early(choice, steps) }
   solid = choice.build()
   if has_limit { budget.check(solid, steps) }
 
+  nets = Nets {
+    faces_by_frame: request.map(frames => wanted.find(frames, solid, steps)) else Map(),
+    radius: options.radius else measure.default_radius,
+  }
+
   folder: Path = options.out.last()?.path() else "frames"
-  film(choice.title(), solid, steps, if options.dry_run { none } else { folder })
+  film(choice.title(), solid, steps, nets, if options.dry_run { none } else { folder })
 }
 
-// Prints each new caption, and saves the frames if there's a folder.
-fn film(title: Str, solid: Polytope, steps: [Step], out: Path?) {
+// Prints each new caption and each net's size, and saves the frames if there's a folder.
+fn film(title: Str, solid: Polytope, steps: [Step], nets: Nets, out: Path?) {
   claim never uses files except [io.make_folders, take_over, io.save]
   claim if out is none {
     io.make_folders never called and take_over never called and io.save never called
@@ -112,7 +129,7 @@ fn film(title: Str, solid: Polytope, steps: [Step], out: Path?) {
   Console.print("{title}: {solid.summary()}")
   _lock: io.Lock? = if out is some(folder) { take_over(folder) } else { none }
 
-  var story = Story()
+  var story = Story(), net_lines = List<Text>()
   timeline.play(solid, steps, pose => {
     cut = slice.cut(solid, pose)
     is_new_shape = story.add_frame(census.of(cut))
@@ -121,12 +138,19 @@ fn film(title: Str, solid: Polytope, steps: [Step], out: Path?) {
       Console.print("frame {"{number}".pad_start(4)}  {counts.caption()}")
     }
 
+    if nets.faces_by_frame.has(number) {
+      :solid(shell) = cut else panic("only a solid slice is chosen for a net")
+      size = measure.summary(shell, nets.radius)
+      net_lines.push("net   {"{number}".pad_start(4)}  {counts.name()}: {size}")
+    }
+
     if out is some(folder) {
       frame = Frame { title, number, pose, slice: cut, census: counts }
       frames.save(folder, number, picture.draw(solid, frame))
     }
   })
 
+  for line in net_lines { Console.print(line) }
   if out is some(folder) {
     page: Path = "{folder}/{flipbook.file_name}"
     io.save(page, flipbook.page(title, story), durable: false)
@@ -155,6 +179,7 @@ fn main() -> u8 {
         why = system.unquoted_line(limit.message())
         io.report(2, "shadows: the film is too big: {why}. --big saves it anyway")
       }
+      BadNet(bad) => io.report(2, "shadows: --net: {system.unquoted_line(bad.message())}")
       io.Error(reason) => io.report(1, "shadows: the frames weren't all saved: {reason}")
     }
   }

@@ -354,3 +354,80 @@ test "the flipbook names each saved frame, in order" with scenarios {
     }
   })
 }
+
+const three_nets = """
+  net      4  tetrahedron: edges 56.6 to 56.6 mm, volume 21.3 ml
+  net      5  truncated tetrahedron: edges 28.3 to 28.3 mm, volume 61.3 ml
+  net      6  octahedron: edges 56.6 to 56.6 mm, volume 85.3 ml
+
+  """
+
+test "each listed frame's net is measured once, in rising order" with scenarios {
+  with_tool(() => {
+    expect run_command("-n -s pass.txt --net 6,4,5,6 --radius 40")
+      == CommandResult { stdout: "{corner_first}{three_nets}" }
+  })
+}
+
+test "a net's line gives its size at any radius, and lines up with the list" with scenarios {
+  (arguments, line) = each(
+    ("--do 'hold 1' --net 1", "net      1  cuboid: edges 50.0 to 50.0 mm, volume 125.0 ml"),
+    ("--do '' --net 01 --radius 10", "net      1  cuboid: edges 10.0 to 10.0 mm, volume 1.0 ml"),
+    ("--do '' --net 1 --radius 80", "net      1  cuboid: edges 80.0 to 80.0 mm, volume 512.0 ml"),
+    ("--do 'turn xw 45' --net 1", "net      1  cuboid: edges 50.0 to 70.7 mm, volume 176.8 ml"),
+    (
+      "--do 'hold 10000' --net 10000",
+      "net   10000  cuboid: edges 50.0 to 50.0 mm, volume 125.0 ml",
+    ),
+    (
+      "--do 'aim corner; travel to 0.99999999999' --net 1",
+      "net      1  tetrahedron: edges 0.0 to 0.0 mm, volume 0.0 ml",
+    ),
+  )
+  with_tool(() => {
+    expect run_command("-n {arguments}").stdout.lines()[2..] == [line]
+  })
+}
+
+// The run is a mistake with this message, and touches no file.
+fn expect_mistake(arguments: Str, message: Str) {
+  expect run_command("--do 'hold 2' --net 2").exit_code == 0
+  earlier = film_in("frames")
+  result = run_command(arguments)
+  expect result.exit_code == 2 and result.stdout == ""
+  expect result.stderr.lines()[0].contains(message)
+  expect film_in("frames") == earlier
+}
+
+test "a list of nets is whole numbers from 1 up, with single commas" with scenarios {
+  list =
+    each("", ",", "1,", ",1", "1,,2", "0", "1,00", "-1", "+1", "1.0", "1, 2", "1-3", "all,1", "ALL")
+  with_tool(() => expect_mistake("--net '{list}'", "--net: expected"))
+}
+
+test "a net needs a frame that's in the film, with a solid slice" with scenarios {
+  (arguments, message) = each(
+    ("--do 'hold 12' --net 1,13", "--net: frame 13 is past the film's end"),
+    ("--net 99999999999999999999", "--net: frame 99999999999999999999 is past the film's end"),
+    ("-s pass.txt --net 6,11", "--net: the slice in frame 11 isn't a solid (nothing)"),
+    ("-s pass.txt --net 2,6", "--net: the slice in frame 2 isn't a solid (point)"),
+    ("--do 'aim edge; pass' --net 2", "--net: the slice in frame 2 isn't a solid (line segment)"),
+    ("--do 'aim face; pass over 20' --net 5,22", "frame 22 isn't a solid (flat quadrilateral)"),
+  )
+  mode = each("", "-n")
+  with_tool(() => expect_mistake("{arguments} {mode}", message))
+}
+
+test "a radius is a whole number from 10 to 80" with scenarios {
+  radius = each("9", "81", "-40", "40.5", "40mm", "0x28", "''", "")
+  with_tool(() => expect_mistake("--net 26 --radius {radius}", "--radius"))
+}
+
+test "--radius needs --net, and neither may be given twice" with scenarios {
+  (arguments, message) = each(
+    ("--radius 50", "--radius needs --net"),
+    ("--net 26 --net 26", "--net was given twice"),
+    ("--net 26 --radius 40 --radius=40", "--radius was given twice"),
+  )
+  with_tool(() => expect_mistake(arguments, message))
+}

@@ -1,0 +1,56 @@
+// Which of a film's frames get a net.
+import ./census
+import ./polytope { Polytope }
+import ./script { Step }
+import ./slice
+import ./timeline
+
+// `past_end` has the frame's number as text, since it may be too large for an Int.
+pub type BadNet = bad_list | past_end(frame: Text) | not_solid(frame: Int, shape: Text)
+
+pub fn BadNet.message(self) -> Text {
+  match self {
+    :bad_list => "expected frame numbers from 1 up with commas between them, as in 3,5,6"
+    :past_end(frame) => "frame {frame} is past the film's end"
+    :not_solid(frame, shape) => "the slice in frame {frame} isn't a solid ({shape})"
+  }
+}
+
+// Frames are numbered from 1.
+pub type Request = listed(Set<Int>)
+
+pub fn parse(list: Str) -> Request {
+  words = list.split(',').list()
+  if not words.all(word => is_frame_number(word)) { fail BadNet.bad_list }
+  :listed(Set.of(words.map(word => word.to_int() else fail BadNet.past_end(word))))
+}
+
+fn is_frame_number(word: Str) -> Bool {
+  word.bytes.all(byte => byte.is_digit()) and word.bytes.any(byte => byte != '0')
+}
+
+// Returns the number of faces in each net, by its frame. Fails unless each of those frames is in
+// the film and has a solid slice.
+pub fn find(request: Request, solid: Polytope, steps: [Step]) -> Map<Int, Size> {
+  match request {
+    :listed(frames) => find_listed(frames, solid, steps)
+  }
+}
+
+fn find_listed(frames: Set<Int>, solid: Polytope, steps: [Step]) -> Map<Int, Size> {
+  var found = Map<Int, Size>(), number = 0
+  timeline.play(solid, steps, pose => {
+    number += 1
+    if frames.has(number) {
+      cut = slice.cut(solid, pose)
+      :solid(shell) = cut else fail BadNet.not_solid(number, census.of(cut).name())
+      found[number] = shell.faces.size
+    }
+  })
+
+  if frames.keys().filter(frame => not found.has(frame)).min() is some(frame) {
+    fail BadNet.past_end("{frame}")
+  }
+
+  found
+}

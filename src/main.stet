@@ -33,13 +33,13 @@ const tour = "aim corner; pass; aim cell; travel to 0; turn xw 90 and turn yw 18
 //   hold 12                      stay still
 data Options {
   solid: Text = "tesseract",
-  script: cli.File?,    // read the script from this file
-  steps: Text?,         // or give the script itself
+  script: cli.File?,  // read the script from this file
+  steps: Text?,  // or give the script itself
   out: List<cli.File>,  // save the frames in the last folder given, and not in ./frames
-  dry_run: Bool,        // only name the shapes, and save nothing
-  big: Bool,            // save a film of over 10,000 frames, or 10,000,000 frames times edges
-  net: Text?,           // make paper nets of the slices in these frames, as in 3,5,6
-  radius: Radius?,      // the solid's radius in the nets, from 10 to 80 mm (50 if it isn't given)
+  dry_run: Bool,  // only name the shapes, and save nothing
+  big: Bool,  // save a film of over 10,000 frames, or 10,000,000 frames times edges
+  net: Text?,  // make paper nets of the slices in these frames, as in 3,5,6, or all for each shape
+  radius: Radius?,  // the solid's radius in the nets, from 10 to 80 mm (50 if it isn't given)
 }
   where script is none or steps is none, "give --script or --do, but not both",
     radius is none or net is not none, "--radius needs --net"

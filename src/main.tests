@@ -431,3 +431,40 @@ test "--radius needs --net, and neither may be given twice" with scenarios {
   )
   with_tool(() => expect_mistake(arguments, message))
 }
+
+test "all takes the middle frame of each solid shape, or the earlier of two" with scenarios {
+  with_tool(() => {
+    list = run_command("-n --do 'aim corner; pass'").stdout
+    expect run_command("-n --do 'aim corner; pass' --net all").stdout == """
+      {list}net      8  tetrahedron: edges 35.4 to 35.4 mm, volume 5.2 ml
+      net     20  truncated tetrahedron: edges 35.4 to 35.4 mm, volume 119.8 ml
+      net     26  octahedron: edges 70.7 to 70.7 mm, volume 166.7 ml
+      net     32  truncated tetrahedron: edges 35.4 to 35.4 mm, volume 119.8 ml
+      net     43  tetrahedron: edges 41.2 to 41.2 mm, volume 8.3 ml
+
+      """
+  })
+}
+
+test "the last shape lasts until the film ends" with scenarios {
+  (count, middle) = each((1, 1), (2, 1), (3, 2), (4, 2), (5, 3))
+  source = "turn xw 20 and turn yz 35 and turn yw 50; travel to 0.2; hold {count}"
+  with_tool(() => {
+    expect run_command("3x5 -n --do '{source}' --net all --radius 80").stdout.lines()[2..]
+      == ["net      {middle}  irregular heptahedron: edges 19.6 to 99.3 mm, volume 430.4 ml"]
+  })
+}
+
+test "all passes over shapes that aren't solid, and may give no nets" with scenarios {
+  with_tool(() => {
+    expect run_command("16-cell --do 'travel to 2; hold 2; travel to 1' --net all").stdout == """
+      16-cell: 8 corners, 24 edges, 32 faces, 16 cells
+      frame    1  nothing
+      frame    3  point: 1 corner, 0 edges, 0 faces
+      saved 3 frames; to watch, open frames/flipbook.html
+
+      """
+    expect read_file("frames/nets.html") is none
+    expect run_command("-n --do 'aim face; pass' --net all").stdout.count("\nnet ") == 1
+  })
+}

@@ -3,6 +3,7 @@ import ./census
 import ./polytope { Polytope }
 import ./script { Step }
 import ./slice
+import ./story { Story }
 import ./timeline
 
 // `past_end` has the frame's number as text, since it may be too large for an Int.
@@ -10,16 +11,17 @@ pub type BadNet = bad_list | past_end(frame: Text) | not_solid(frame: Int, shape
 
 pub fn BadNet.message(self) -> Text {
   match self {
-    :bad_list => "expected frame numbers from 1 up with commas between them, as in 3,5,6"
+    :bad_list => "expected all, or frame numbers from 1 up with commas between them, as in 3,5,6"
     :past_end(frame) => "frame {frame} is past the film's end"
     :not_solid(frame, shape) => "the slice in frame {frame} isn't a solid ({shape})"
   }
 }
 
 // Frames are numbered from 1.
-pub type Request = listed(Set<Int>)
+pub type Request = all | listed(Set<Int>)
 
 pub fn parse(list: Str) -> Request {
+  if list == "all" { return :all }
   words = list.split(',').list()
   if not words.all(word => is_frame_number(word)) { fail BadNet.bad_list }
   :listed(Set.of(words.map(word => word.to_int() else fail BadNet.past_end(word))))
@@ -33,8 +35,31 @@ fn is_frame_number(word: Str) -> Bool {
 // the film and has a solid slice.
 pub fn find(request: Request, solid: Polytope, steps: [Step]) -> Map<Int, Size> {
   match request {
+    :all => find_all(solid, steps)
     :listed(frames) => find_listed(frames, solid, steps)
   }
+}
+
+// Takes one frame for each solid in the list of shapes.
+fn find_all(solid: Polytope, steps: [Step]) -> Map<Int, Size> {
+  var story = Story()
+  timeline.play(solid, steps, pose => { _ = story.add_frame(census.of(slice.cut(solid, pose))) })
+
+  var found = Map<Int, Size>()
+  for at, chapter in story.chapters {
+    if not chapter.census.is_solid() { continue }
+    end = story.chapters.get(at + 1)?.first_frame else (story.frame_count + 1)
+    found[middle(chapter.first_frame, end - 1)] = chapter.census.face_sides.size
+  }
+
+  found
+}
+
+fn middle(first: Int, last: Int) -> Int {
+  // There are as many frames after it as before it, or one more.
+  claim if first <= last { 0 <= (last - result) - (result - first) <= 1 }
+
+  first + (last - first) / 2
 }
 
 fn find_listed(frames: Set<Int>, solid: Polytope, steps: [Step]) -> Map<Int, Size> {

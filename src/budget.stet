@@ -1,4 +1,4 @@
-// How big a film may be, unless the user asks for a big one.
+// How big a film may be, unless the user asks for a big one, and how big its nets may be.
 import ./polytope { Polytope }
 import ./script { Step }
 import ./solids { Solid }
@@ -8,6 +8,8 @@ const max_frames = 10_000
 
 // Each frame draws all of the solid's edges, in its shadow.
 const max_edges_drawn = 10_000_000
+
+const max_net_faces = 2000
 
 pub type TooBig = too_many_frames | too_many_edges(in_each_frame: Int)
 
@@ -45,4 +47,18 @@ fn check_counts(frames: Int, edges: Size) {
 
   if frames > max_frames { fail TooBig.too_many_frames }
   if i128(frames) * i128(edges) > max_edges_drawn { fail TooBig.too_many_edges(edges) }
+}
+
+pub data TooManyFaces { faces: Int }
+
+pub fn TooManyFaces.message(self) -> Text {
+  "the nets have {@faces.with_commas()} faces in all, and a run can save at most {max_net_faces.with_commas()}"
+}
+
+// Fails if nets with these numbers of faces are too many to save. --big makes no difference.
+pub fn check_nets(faces_by_frame: Map<Int, Size>) {
+  claim succeeds == (faces_by_frame.values().sum() <= 2000)
+
+  faces: Int = faces_by_frame.values().sum()
+  if faces > max_net_faces { fail TooManyFaces { faces } }
 }

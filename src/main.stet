@@ -2,7 +2,7 @@
 import cli
 import io
 import system
-import ./budget { TooBig }
+import ./budget { TooBig, TooManyFaces }
 import ./census
 import ./flipbook
 import ./frames
@@ -101,6 +101,15 @@ fn run(options: Options) {
     budget.check_early never called and budget.check never called
   }
 
+  // Nor until the nets' frames have been found, and their faces counted. Only a dry run has no
+  // limit.
+  claim before film(_, _, _, _, _) { options.net is none or wanted.find returned _ }
+  claim before film(_, _, _, made, _) {
+    options.dry_run or budget.check_nets(made.faces_by_frame) returned _
+  }
+
+  claim if options.dry_run { budget.check_nets never called }
+
   choice = choose_solid(options.solid)
   steps = read_script(options)
   request = options.net.map(list => wanted.parse(list))
@@ -113,6 +122,8 @@ fn run(options: Options) {
     faces_by_frame: request.map(frames => wanted.find(frames, solid, steps)) else Map(),
     radius: options.radius else measure.default_radius,
   }
+
+  if not options.dry_run { budget.check_nets(nets.faces_by_frame) }
 
   folder: Path = options.out.last()?.path() else "frames"
   film(choice.title(), solid, steps, nets, if options.dry_run { none } else { folder })
@@ -180,6 +191,7 @@ fn main() -> u8 {
         io.report(2, "shadows: the film is too big: {why}. --big saves it anyway")
       }
       BadNet(bad) => io.report(2, "shadows: --net: {system.unquoted_line(bad.message())}")
+      TooManyFaces(many) => io.report(2, "shadows: --net: {system.unquoted_line(many.message())}")
       io.Error(reason) => io.report(1, "shadows: the frames weren't all saved: {reason}")
     }
   }

@@ -468,3 +468,28 @@ test "all passes over shapes that aren't solid, and may give no nets" with scena
     expect run_command("-n --do 'aim face; pass' --net all").stdout.count("\nnet ") == 1
   })
 }
+
+// The slice of 3x8 is a prism with 10 faces at first, and one with 5 after the turns.
+const tens_and_a_five =
+  "3x8 --do 'turn xz 90 and turn yw 90; hold 200; turn xz -90 and turn yw -90'"
+
+fn first_frames(count: Int) -> Text { List.filled_by(count, at => "{at + 1}").join(",") }
+
+test "nets may have 2,000 faces in all and no more, unless it's a dry run" with scenarios {
+  big = each("", "--big")
+  with_tool(() => {
+    // A file is in the folder's way, so nets that are accepted stop there.
+    accepted = run_command("{tens_and_a_five} {big} -o pass.txt --net {first_frames(200)},7")
+    expect accepted.exit_code == 1 and accepted.stderr.contains("the frames weren't all saved")
+
+    too_many = "{tens_and_a_five} {big} --net {first_frames(201)}"
+    expect_mistake(too_many, "--net: the nets have 2,005 faces in all")
+    expect run_command("{too_many} -n").stdout.count("\nnet ") == 201
+  })
+}
+
+test "the faces that all chooses count toward the limit" with scenarios {
+  with_tool(() => {
+    expect_mistake("600-cell --do 'aim corner; pass; pass' --net all --big", "--net: the nets have")
+  })
+}

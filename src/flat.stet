@@ -1,0 +1,108 @@
+// Convex polygons on paper. Lengths are in millimeters, and y points up.
+import vectors
+import ./space { Vec3 }
+
+pub type Point = vectors.Vec2<F64>
+
+// Shapes that overlap by no more than this only touch, and the difference is rounding error.
+const touching: F64 = 1e-6
+
+pub fn point(x: F64, y: F64) -> Point { vectors.vec2(x, y) }
+
+pub data Side { from: Point, to: Point }
+
+pub fn Side.length(self) -> F64 { (@to - @from).length() }
+
+// A sliver's side may be too short to have a direction, and then any will do.
+pub fn Side.direction(self) -> Point { (@to - @from).normalize() else point(1, 0) }
+
+pub fn Side.reversed(self) -> Side { Side { from: @to, to: @from } }
+
+// Returns the point that's `along` from the side's start, and `left` into its shape.
+pub fn Side.at(self, along: F64, left: F64) -> Point {
+  @from + point(along, left).rotate(@direction())
+}
+
+// The corners run counterclockwise. `low` and `high` are those of the box around them.
+pub type Shape {
+  pub readonly corners: List<Point>,
+  pub readonly low: Point,
+  pub readonly high: Point,
+}
+
+pub fn Shape.new(take corners: List<Point>) -> Shape {
+  var low = corners[0], high = corners[0]
+  for corner in corners { (low, high) = (low.min(corner), high.max(corner)) }
+  Shape { corners, low, high }
+}
+
+// Lays a face flat, with the side up from which its corners run counterclockwise. This goes by
+// lengths and angles from the first corner, because a sliver has no plane that can be measured.
+pub fn Shape.of_face(corners: [Vec3]) -> Shape {
+  spokes = corners.map(corner => corner - corners[0])
+  var laid: List<Point> = [point(0, 0)], angle: F64 = 0
+  for at in 1..spokes.size {
+    (last, spoke) = (spokes[at - 1], spokes[at])
+    if at > 1 { angle += last.cross(spoke).length().atan2(last.dot(spoke)) }
+    laid.push(point(angle.cos(), angle.sin()).scale(spoke.length()))
+  }
+
+  Shape(laid)
+}
+
+pub fn Shape.side(self, at: Int) -> Side {
+  Side { from: @corners[at], to: @corners[(at + 1) % @corners.size] }
+}
+
+pub fn Shape.area(self) -> F64 {
+  var twice: F64 = 0
+  for at in 2..@corners.size {
+    twice += (@corners[at - 1] - @corners[0]).cross(@corners[at] - @corners[0])
+  }
+
+  twice / 2
+}
+
+// Turns the shape about the origin, by the angle of the unit vector `turn`, and then shifts it.
+pub fn Shape.moved(self, turn: Point, shift: Point) -> Shape {
+  Shape(@corners.map(corner => corner.rotate(turn) + shift))
+}
+
+// Moves the shape so that one of its sides lies on `target`, and runs the same way.
+pub fn Shape.laid_on(self, side: Int, target: Side) -> Shape {
+  (now, wanted) = (@side(side).direction(), target.direction())
+  turn = point(now.dot(wanted), now.cross(wanted))
+  @moved(turn, target.from - @corners[side].rotate(turn))
+}
+
+// Returns how far the shape goes in the direction of a unit vector.
+pub fn Shape.reach(self, direction: Point) -> F64 {
+  var most = -F64.infinity()
+  for corner in @corners { most = max(most, corner.dot(direction)) }
+  most
+}
+
+fn Shape.outward(self, side: Int) -> Point { @side(side).direction().perpendicular().scale(-1) }
+
+// Returns true if, going in this direction, the shape ends before the other begins.
+fn Shape.comes_before(self, other: Shape, direction: Point) -> Bool {
+  @reach(direction) + other.reach(direction.scale(-1)) <= touching
+}
+
+fn Shape.has_side_clear_of(self, other: Shape) -> Bool {
+  for side in 0..@corners.size {
+    if @comes_before(other, @outward(side)) { return true }
+  }
+
+  false
+}
+
+// Convex shapes are apart exactly if a side of one has all of the other beyond it.
+pub fn Shape.overlaps(self, other: Shape) -> Bool {
+  if @high.x <= other.low.x or other.high.x <= @low.x { return false }
+  if @high.y <= other.low.y or other.high.y <= @low.y { return false }
+
+  // A face may have a thousand sides, so the simpler shape's are tried first.
+  if other.corners.size < @corners.size { return other.overlaps(self) }
+  not @has_side_clear_of(other) and not other.has_side_clear_of(self)
+}

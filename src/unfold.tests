@@ -1,0 +1,53 @@
+import ./flat { point }
+import ./measure { Radius }
+import ./pose { Pose }
+import ./slice
+import ./solids
+
+const page = point(178, 224)
+
+fn surface_of(name: Str, degrees: F64, radius: Radius) -> Surface {
+  solid = (solids.parse(name) else panic("the name is known")).build()
+  pose = Pose().turned(:xw, degrees).turned(:yw, 2 * degrees).turned(:zw, 3 * degrees)
+  :solid(shell) = slice.cut(solid, pose) else panic("the middle slice is solid")
+  Surface(shell, radius)
+}
+
+test "a cube is one piece, until it's too large for a sheet" {
+  expect of(surface_of("tesseract", 0, 50), page).pieces.size == 1
+  expect of(surface_of("tesseract", 0, 80), page).pieces.size == 2
+}
+
+// Returns true if the piece with this half's twin could be joined on here. They have to be well
+// clear of what would stop that.
+fn could_join(net: Net, surface: Surface, half: Half) -> Bool {
+  twin = surface.twin(half)
+  (kept, loose) = (net.pieces[net.home(half.face)], net.pieces[net.home(twin.face)])
+  (now, wanted) = (net.shape_of(twin.face).side(twin.side), net.shape_of(half.face).side(half.side))
+  turn = point(-now.direction().dot(wanted.direction()), -now.direction().cross(wanted.direction()))
+  var extent = kept.extent
+  for _, shape in loose.faces {
+    moved = shape.moved(turn, wanted.to - now.from.rotate(turn))
+    if kept.faces.any((_, other) => other.overlaps(moved)) { return false }
+    extent = extent.including(moved)
+  }
+
+  extent.fit(page - point(4, 4)) is not none
+}
+
+test "each face is in one piece, and no two pieces could be one" {
+  name = each("5-cell", "tesseract", "16-cell", "24-cell", "120-cell", "600-cell", "3x9", "5+7")
+  surface = surface_of(name, each(0.0, 11.0), Radius(each(10, 50, 80)))
+  net = of(surface, page)
+  faces = net.pieces.flat_map(piece => piece.faces.keys())
+  expect faces.sorted() == List.filled_by(surface.shapes.size, face => face)
+  expect net.folds.size == 2 * (faces.size - net.pieces.size)
+
+  for face in faces {
+    for half in surface.halves_of(face) {
+      if net.home(face) != net.home(surface.twin(half).face) {
+        expect not could_join(net, surface, half)
+      }
+    }
+  }
+}

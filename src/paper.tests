@@ -1,0 +1,122 @@
+// Reads back the sheets of a page of nets, for tests. This shares no geometry with the program.
+import vectors
+import ./svg { Element }
+
+// A place on a sheet in millimeters, with y pointing down.
+pub type Spot = vectors.Vec2<F64>
+pub type Line = (Spot, Spot)
+
+// Places are printed to four decimals, so those that should be the same are this close.
+pub const blur: F64 = 3e-4
+
+pub data Patch { element: Element, corners: List<Spot> }
+
+pub data Sheet {
+  root: Element,
+  words: Text,
+  ruler: List<Line>,
+  faces: List<Patch>,
+  thin: List<Line>,
+  heavy: List<Line>,
+}
+
+pub fn sheets(page: Str) -> List<Sheet> {
+  page.split_text("<svg ").list()[1..].map(rest => {
+    elements = svg.elements("<svg {rest.cut_text("</svg>").0}</svg>")
+    expect elements.all(element => element.get("stroke-dasharray") is none)
+    (ruler, paths) =
+      (of_class(elements, "ruler"), elements.filter(e => e.get("data-piece") is not none))
+    strokes = paths.filter(element => element.name == "path")
+    Sheet {
+      root: elements[0],
+      words: elements.filter(element => element.name == "text").map(text => text.text).join("|"),
+      ruler: lines(ruler),
+      faces: patches(elements, "face"),
+      thin: lines(strokes.filter(path => path.number("stroke-width") < 0.2)),
+      heavy: lines(strokes.filter(path => path.number("stroke-width") > 0.4)),
+    }
+  })
+}
+
+fn of_class(elements: [Element], class: Str) -> List<Element> {
+  elements.filter(element => element.get("class") == class)
+}
+
+fn patches(elements: [Element], class: Str) -> List<Patch> {
+  of_class(elements, class).map(element => {
+    points = element.get("points") else panic("a polygon has points")
+    Patch { element, corners: points.words().map(word => spot(word)) }
+  })
+}
+
+fn lines(paths: [Element]) -> List<Line> {
+  paths.flat_map(path => {
+    moves = path.get("d") else panic("a path has lines")
+    moves.split('M').list()[1..].map(line => {
+      (from, some(to)) = line.cut('L') else panic("a line has two ends")
+      (spot(from), spot(to))
+    })
+  })
+}
+
+fn spot(text: Str) -> Spot {
+  [x, y] =
+    text.split(',').filter_map(number => number.to_float()) else panic("{text} isn't a place")
+  vectors.vec2(x, y)
+}
+
+pub fn Patch.sides(self) -> List<Line> {
+  List.filled_by(@corners.size, at => (@corners[at], @corners[(at + 1) % @corners.size]))
+}
+
+// This is positive if the corners run counterclockwise, to someone who's looking at the sheet.
+pub fn Patch.area(self) -> F64 { @sides().map(((from, to)) => to.cross(from)).sum() / 2 }
+
+pub fn length(line: Line) -> F64 { (line.1 - line.0).length() }
+
+pub fn is_reverse(a: Line, b: Line) -> Bool {
+  (a.0 - b.1).length() < blur and (a.1 - b.0).length() < blur
+}
+
+// Returns how many of the lines are drawn here, in either direction.
+pub fn times_drawn(lines: [Line], line: Line) -> Int {
+  lines.count(drawn => is_reverse(drawn, line) or is_reverse((drawn.1, drawn.0), line))
+}
+
+// Returns how far a spot is to the left of a line, to someone who's looking at the sheet.
+pub fn left_of(line: Line, spot: Spot) -> F64 {
+  (spot - line.0).cross(line.1 - line.0) / length(line)
+}
+
+// Returns true if some of `line` is inside the patch, by more than the blur.
+fn Patch.is_entered_by(self, line: Line) -> Bool {
+  var enters: F64 = 0, leaves: F64 = 1
+  for side in @sides() {
+    if length(side) == 0 { continue }
+    (from, to) = (left_of(side, line.0) - 3 * blur, left_of(side, line.1) - 3 * blur)
+    if from <= 0 and to <= 0 { return false }
+    if from < 0 { enters = max(enters, from / (from - to)) }
+    if to < 0 { leaves = min(leaves, from / (from - to)) }
+  }
+
+  enters < leaves
+}
+
+// No side or diagonal of one patch may pass through another.
+pub fn expect_apart(all: [Patch]) {
+  boxes = all.map(patch => {
+    var low = patch.corners[0], high = patch.corners[0]
+    for corner in patch.corners { (low, high) = (low.min(corner), high.max(corner)) }
+    (low, high)
+  })
+
+  for a, patch in all {
+    middle = patch.corners[1].mix(patch.corners[2], 0.5)
+    probes = patch.sides() + [(patch.corners[0], middle)]
+    for b, other in all {
+      shared = boxes[a].1.min(boxes[b].1) - boxes[a].0.max(boxes[b].0)
+      if a == b or shared.x < 0 or shared.y < 0 or other.area() < blur { continue }
+      expect not probes.any(probe => other.is_entered_by(probe))
+    }
+  }
+}

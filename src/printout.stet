@@ -1,0 +1,100 @@
+// Draws nets as SVG sheets, in a web page that prints them at true size.
+import markup
+import ./flat { Point, Shape, Side }
+import ./measure { Radius }
+import ./packing { Placement }
+import ./palette
+import ./shell { Shell }
+import ./surface { Surface }
+import ./unfold { Net }
+
+pub const file_name = "nets.html"
+
+// A frame's slice, and the name of its shape.
+pub data Model { frame: Int, name: Text, shell: Shell }
+
+// No paper size is set, since a sheet fits inside these margins on both A4 and US Letter.
+const style: Html = embed "printout.html"
+
+pub fn page(title: Str, models: [Model], radius: Radius) -> Text {
+  html: Html = """
+    <!doctype html>
+    <html lang="en">
+    <meta charset="utf-8">
+    <title>Nets of the {title}</title>
+    {style}
+    {models.flat_map(model => sheets(title, model, radius))}
+    </html>
+
+    """
+  html.into_text()
+}
+
+fn sheets(title: Str, model: Model, radius: Radius) -> List<Html> {
+  surface = Surface(model.shell, radius)
+  net = unfold.of(surface, packing.room)
+  packed = packing.pack(net.pieces)
+  (width, height) = (packing.sheet.x, packing.sheet.y)
+  var drawn = List<Html>()
+  for index, placements in packed {
+    drawn.push("""
+      <svg xmlns="http://www.w3.org/2000/svg" width="{width}mm" height="{height}mm" viewBox="0 0 {width} {height}" font-family="Helvetica, Arial, sans-serif" stroke-linejoin="round" stroke-linecap="round">
+      <text x="1" y="5" font-size="4" font-weight="bold">{title} · frame {model.frame} · {model.name}</text>
+      <text x="189" y="5" font-size="3" text-anchor="end">sheet {index + 1} of {packed.size}</text>
+      <path class="ruler" d="M1,11L51,11M1,8L1,11M11,9.5L11,11M21,9.5L21,11M31,9.5L31,11M41,9.5L41,11M51,8L51,11" fill="none" stroke="black" stroke-width="0.2"/>
+      <text x="53" y="11" font-size="3">50 mm</text>
+      <text x="189" y="11" font-size="2.6" text-anchor="end">Cut the heavy lines, and fold the thin ones. The printed side is the outside.</text>
+      {placements.map(placement => piece(model.shell, surface, net, placement))}</svg>
+
+      """)
+  }
+
+  drawn
+}
+
+fn piece(shell: Shell, surface: Surface, net: Net, placement: Placement) -> Html {
+  var fills = List<Html>(), folds = List<Side>(), cuts = List<Side>()
+  for face, shape in net.pieces[placement.piece].faces {
+    cell = shell.faces[face].cell
+    fills.push(
+      "<polygon class='face' data-cell='{cell}' points='{outline(placement, shape)}' fill='{palette.of_cell(cell)}'/>\n"
+    )
+
+    for half in surface.halves_of(face) {
+      if not net.folds.has(half) {
+        cuts.push(shape.side(half.side))
+      } else if face < surface.twin(half).face {
+        folds.push(shape.side(half.side))
+      }
+    }
+  }
+
+  """
+    <g data-piece="{placement.piece + 1}">
+    {fills}<path class="fold" d="{path(placement, folds)}" fill="none" stroke="black" stroke-width="0.12"/>
+    <path class="cut" d="{path(placement, cuts)}" fill="none" stroke="black" stroke-width="0.45"/>
+    </g>
+
+    """
+}
+
+fn outline(placement: Placement, shape: Shape) -> Text {
+  shape.corners.map(corner => coordinates(placement, corner)).join(" ")
+}
+
+fn path(placement: Placement, sides: [Side]) -> Text {
+  sides
+    .map(side => "M{coordinates(placement, side.from)}L{coordinates(placement, side.to)}")
+    .join("")
+}
+
+// SVG measures down from the top of the sheet.
+fn on_sheet(placement: Placement, spot: Point) -> (F64, F64) {
+  placed = placement.place(spot)
+  (placed.x.round_to(4), (packing.sheet.y - placed.y).round_to(4))
+}
+
+fn coordinates(placement: Placement, spot: Point) -> Text {
+  (x, y) = on_sheet(placement, spot)
+  "{x},{y}"
+}

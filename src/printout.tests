@@ -1,0 +1,147 @@
+// These tests read a net back from its page, and compare it with the slice.
+import ./paper { Line, Patch, Sheet, blur }
+import ./polytope { Polytope }
+import ./pose { Part, Plane, Pose }
+import ./slice
+import ./solids { Regular, Solid }
+
+fn sheets_of(shell: Shell, radius: Radius) -> List<Sheet> {
+  paper.sheets(page("3x5 duoprism", [Model { frame: 12, name: "a shape", shell }], radius))
+}
+
+// Where a side of one of the slice's faces is drawn.
+data Drawn { sheet: Int, piece: Text, line: Line }
+
+// Expects each face once, at its true shape, the right way up and in its cell's color. Returns
+// where each of their sides is, by the corners of the slice that it runs between.
+fn expect_true_faces(sheets: [Sheet], shell: Shell, radius: Radius) -> Map<(Int, Int), Drawn> {
+  var left = Map.of(shell.faces, face => ("{face.cell}", face)), sides = Map<(Int, Int), Drawn>()
+  for index, sheet in sheets {
+    for patch in sheet.faces {
+      face = left.swap_remove(patch.element.get("data-cell") else "") else panic("it's drawn once")
+      expect patch.element.get("fill") == "{palette.of_cell(face.cell)}"
+      expect patch.corners.size == face.corners.size
+      expect patch.area() > -blur * patch.sides().map(side => paper.length(side)).sum()
+      for a, from in face.corners {
+        for b, to in face.corners[..a] {
+          real = (shell.corners[from] - shell.corners[to]).length() * F64(radius)
+          expect paper.length((patch.corners[a], patch.corners[b])).is_near(real, blur)
+        }
+      }
+
+      piece = patch.element.get("data-piece") else panic("a face is in a piece")
+      for at, line in patch.sides() {
+        ends = (face.corners[at], face.corners[(at + 1) % face.corners.size])
+        sides[ends] = Drawn { sheet: index, piece, line }
+      }
+    }
+  }
+
+  expect left.is_empty()
+  sides
+}
+
+fn expect_tidy_sheets(sheets: [Sheet]) {
+  for index, sheet in sheets {
+    expect sheet.root.get("width") == "190mm" and sheet.root.get("height") == "250mm"
+    expect sheet.root.get("viewBox") == "0 0 190 250"
+    expect sheet.words.starts_with(
+      "3x5 duoprism · frame 12 · a shape|sheet {index + 1} of {sheets.size}|50 mm|"
+    )
+    expect paper.length(sheet.ruler[0]) == 50 and not sheet.faces.is_empty()
+
+    patches = sheet.faces
+    for patch in patches {
+      expect patch.corners.all(corner => 0.5 < corner.x < 189.5 and 13 < corner.y < 249.5)
+    }
+
+    paper.expect_apart(patches)
+  }
+}
+
+// An edge is either one thin line between two faces, or is cut apart. A sliver's lines are too
+// close together to tell which is which.
+fn expect_edges(sheets: [Sheet], shell: Shell, sides: Map<(Int, Int), Drawn>) {
+  has_slivers = sheets.any(sheet => sheet.faces.any(face => {
+    face.area() < 0.01 or face.sides().any(side => paper.length(side) < 0.01)
+  }))
+
+  var folds = 0
+  for (from, to) in shell.edges {
+    halves = [(from, to), (to, from)].map(ends => sides.get(ends) else panic("it's drawn"))
+    thin = halves.map(half => paper.times_drawn(sheets[half.sheet].thin, half.line))
+    heavy = halves.map(half => paper.times_drawn(sheets[half.sheet].heavy, half.line))
+    is_joined =
+      halves[0].piece == halves[1].piece and paper.is_reverse(halves[0].line, halves[1].line)
+    if has_slivers {
+      expect thin[0] + heavy[0] > 0 and thin[1] + heavy[1] > 0
+    } else if is_joined and heavy == [0, 0] {
+      expect thin == [1, 1]
+      folds += 1
+    } else {
+      expect thin == [0, 0] and heavy[0] > 0 and heavy[1] > 0
+    }
+  }
+
+  pieces = Set.of(sides.map((_, half) => half.piece))
+  if not has_slivers { expect folds == shell.faces.size - pieces.size }
+}
+
+fn expect_true_net(solid: Polytope, pose: Pose, radius: Radius) {
+  :solid(shell) = slice.cut(solid, pose) else return
+  sheets = sheets_of(shell, radius)
+  sides = expect_true_faces(sheets, shell, radius)
+  expect_tidy_sheets(sheets)
+  expect_edges(sheets, shell, sides)
+}
+
+fn middle_slice(solid: Polytope, pose: Pose) -> Shell {
+  :solid(shell) = slice.cut(solid, pose) else panic("the middle slice is solid")
+  shell
+}
+
+test "the tesseract's cube is one piece at the default size" {
+  [cube] = sheets_of(middle_slice(Solid.regular(:tesseract).build(), Pose()), 50)
+    else panic("it's on one sheet")
+  expect cube.faces.all(face => face.element.get("data-piece") == "1")
+}
+
+test "a regular solid's nets fold into its slices" {
+  set_time_limit(120s)
+  solid = Solid.regular(each(Regular.all)).build()
+  aimed = Pose().aimed(solid, each(Part.corner, Part.cell))
+  expect_true_net(solid, aimed, 80)
+  expect_true_net(solid, aimed.moved_to(0.2), 50)
+  expect_true_net(solid, aimed.turned(:xw, 17).turned(:yw, 29).moved_to(-0.1), 25)
+}
+
+type Few = Int where 3 <= it <= 9
+type Small = duoprism(Few, Few) | duopyramid(Few, Few)
+
+fn Small.build(self) -> Polytope {
+  match self {
+    :duoprism(p, q) => Solid.duoprism(p, q).build()
+    :duopyramid(p, q) => Solid.duopyramid(p, q).build()
+  }
+}
+
+type FewTurns = List<(Plane, i8)> where it.size <= 4
+
+test "a net folds into its slice after any turns, at any size" (
+  small: Small,
+  turns: FewTurns,
+  position: i8,
+  radius: Radius,
+) {
+  set_time_limit(120s)
+  var pose = Pose().moved_to(F64(position) / 160)
+  for (plane, steps) in turns { pose = pose.turned(plane, F64(steps) * 3.75) }
+  expect_true_net(small.build(), pose, radius)
+}
+
+test "a round solid's nets fold into its slices" {
+  set_time_limit(120s)
+  solid = (solids.parse(each("3x200", "200+3", "40x40", "14+15")) else panic("it's known")).build()
+  expect_true_net(solid, Pose().turned(:xz, 90).turned(:yw, 90).moved_to(0.1), 80)
+  expect_true_net(solid, Pose().turned(:xw, 20).turned(:yw, 33).moved_to(0.1), 50)
+}

@@ -9,6 +9,7 @@ import ./frames
 import ./measure { Radius }
 import ./picture { Frame }
 import ./polytope { Polytope }
+import ./printout { Model }
 import ./script { Step }
 import ./slice
 import ./solids { Solid }
@@ -129,7 +130,7 @@ fn run(options: Options) {
   film(choice.title(), solid, steps, nets, if options.dry_run { none } else { folder })
 }
 
-// Prints each new caption and each net's size, and saves the frames if there's a folder.
+// Prints each new caption and each net's size, and saves the frames and nets if there's a folder.
 fn film(title: Str, solid: Polytope, steps: [Step], nets: Nets, out: Path?) {
   claim never uses files except [io.make_folders, take_over, io.save]
   claim if out is none {
@@ -140,7 +141,7 @@ fn film(title: Str, solid: Polytope, steps: [Step], nets: Nets, out: Path?) {
   Console.print("{title}: {solid.summary()}")
   _lock: io.Lock? = if out is some(folder) { take_over(folder) } else { none }
 
-  var story = Story(), net_lines = List<Text>()
+  var story = Story(), net_lines = List<Text>(), models = List<Model>()
   timeline.play(solid, steps, pose => {
     cut = slice.cut(solid, pose)
     is_new_shape = story.add_frame(census.of(cut))
@@ -153,6 +154,9 @@ fn film(title: Str, solid: Polytope, steps: [Step], nets: Nets, out: Path?) {
       :solid(shell) = cut else panic("only a solid slice is chosen for a net")
       size = measure.summary(shell, nets.radius)
       net_lines.push("net   {"{number}".pad_start(4)}  {counts.name()}: {size}")
+      if out is not none {
+        models.push(Model { frame: number, name: counts.name(), shell })
+      }
     }
 
     if out is some(folder) {
@@ -162,18 +166,31 @@ fn film(title: Str, solid: Polytope, steps: [Step], nets: Nets, out: Path?) {
   })
 
   for line in net_lines { Console.print(line) }
-  if out is some(folder) {
-    page: Path = "{folder}/{flipbook.file_name}"
-    io.save(page, flipbook.page(title, story), durable: false)
-    Console.print("saved {story.frame_count.with_noun("frame", "frames")}; to watch, open {page}")
+  if out is some(folder) { save_pages(folder, title, story, models, nets.radius) }
+}
+
+// The flipbook is saved last, so it's only there once all of the frames and nets are.
+fn save_pages(folder: Path, title: Str, story: Story, models: [Model], radius: Radius) {
+  sheets: Path = "{folder}/{printout.file_name}"
+  if not models.is_empty() {
+    io.save(sheets, printout.page(title, models, radius), durable: false)
+  }
+
+  page: Path = "{folder}/{flipbook.file_name}"
+  io.save(page, flipbook.page(title, story), durable: false)
+  Console.print("saved {story.frame_count.with_noun("frame", "frames")}; to watch, open {page}")
+  if not models.is_empty() {
+    Console.print("saved {models.size.with_noun("net", "nets")}; to print, open {sheets}")
   }
 }
 
-// Waits for any other run to finish with the folder, and clears out the last film. The flipbook is
-// removed first and saved last, so it's only there while all of its frames are.
+// Waits for any other run to finish with the folder, and clears out the last film. Its files go in
+// the opposite order to the one they're saved in, so that neither page outlasts what it belongs
+// with.
 fn take_over(folder: Path) -> io.Lock {
   lock = io.lock("{folder}/")
   io.remove("{folder}/{flipbook.file_name}", durable: false)
+  io.remove("{folder}/{printout.file_name}", durable: false)
   frames.remove_all(folder)
   lock
 }

@@ -294,9 +294,9 @@ test "a run that stops early doesn't leave the last run's flipbook to play its f
   })
 }
 
-// Returns the first three frames in a folder, and its flipbook.
+// Returns the first three frames in a folder, its flipbook and its nets.
 fn film_in(folder: Str) -> List<Text?> {
-  ["frame-00001.svg", "frame-00002.svg", "frame-00003.svg", "flipbook.html"].map(
+  ["frame-00001.svg", "frame-00002.svg", "frame-00003.svg", "flipbook.html", "nets.html"].map(
     name => read_file("{folder}/{name}")
   )
 }
@@ -304,19 +304,24 @@ fn film_in(folder: Str) -> List<Text?> {
 // All that's there is from this film, and if that includes the flipbook then nothing is missing.
 fn is_part_of(found: [Text?], film: [Text?]) -> Bool {
   if found[3] is not none { return found == film }
-  List.filled_by(3, at => found[at] is none or found[at] == film[at]).all(fits => fits)
+  List.filled_by(found.size, at => found[at] is none or found[at] == film[at]).all(fits => fits)
 }
 
 test "wherever a run stops, the folder holds one film, with a flipbook only if it's whole"
     with scenarios {
-  (earlier, later) = each(("hold 3", "hold 2"), ("hold 2", "hold 3"))
+  (earlier, later) = each(
+    ("--do 'hold 3'", "--do 'hold 2'"),
+    ("--do 'hold 2'", "--do 'hold 3'"),
+    ("--do 'hold 2' --net 1", "--do 'hold 2'"),
+    ("--do 'hold 2' --net 1", "--do 'hold 2' --net 2"),
+  )
   with_tool(() => {
-    expect run_command("-o film --do '{earlier}'").exit_code == 0
-    expect run_command("5-cell -o model --do '{later}'").exit_code == 0
+    expect run_command("-o film {earlier}").exit_code == 0
+    expect run_command("5-cell -o model {later}").exit_code == 0
     (old_film, new_film) = (film_in("film"), film_in("model"))
 
     // Frames are saved without waiting for the disk, so nothing is promised after a power cut.
-    result = simulate(except: [:power_loss], () => run_command("5-cell -o film --do '{later}'"))
+    result = simulate(except: [:power_loss], () => run_command("5-cell -o film {later}"))
     found = film_in("film")
     expect is_part_of(found, old_film) or is_part_of(found, new_film)
     if result.exit_code == 0 { expect found == new_film }
@@ -325,6 +330,11 @@ test "wherever a run stops, the folder holds one film, with a flipbook only if i
 
 test "two runs at once don't mix their frames" with scenarios {
   with_tool(() => check_concurrent("--do 'hold 3'", "5-cell --do 'hold 2'"))
+}
+
+test "two runs at once don't mix their nets" with scenarios {
+  other = each("", "--net 2")
+  with_tool(() => check_concurrent("--do 'hold 2' --net 1", "5-cell --do 'hold 2' {other}"))
 }
 
 test "a folder that can't be made is reported" with scenarios {
@@ -396,7 +406,7 @@ fn expect_mistake(arguments: Str, message: Str) {
   result = run_command(arguments)
   expect result.exit_code == 2 and result.stdout == ""
   expect result.stderr.lines()[0].contains(message)
-  expect film_in("frames") == earlier
+  expect film_in("frames") == earlier and earlier[4] is not none
 }
 
 test "a list of nets is whole numbers from 1 up, with single commas" with scenarios {
@@ -491,5 +501,55 @@ test "nets may have 2,000 faces in all and no more, unless it's a dry run" with 
 test "the faces that all chooses count toward the limit" with scenarios {
   with_tool(() => {
     expect_mistake("600-cell --do 'aim corner; pass; pass' --net all --big", "--net: the nets have")
+  })
+}
+
+test "nets are saved beside the frames, and counted in a last line" with scenarios {
+  with_tool(() => {
+    expect run_command("tesseract --do 'hold 1' --net 1").stdout == """
+      tesseract: 16 corners, 32 edges, 24 faces, 8 cells
+      frame    1  cuboid: 8 corners, 12 edges, 6 faces (6 quadrilaterals)
+      net      1  cuboid: edges 50.0 to 50.0 mm, volume 125.0 ml
+      saved 1 frame; to watch, open frames/flipbook.html
+      saved 1 net; to print, open frames/nets.html
+
+      """
+    expect run_command("-s pass.txt --out club --net 6,4,5,6 --radius 40").stdout == """
+      {corner_first}{three_nets}saved 11 frames; to watch, open club/flipbook.html
+      saved 3 nets; to print, open club/nets.html
+
+      """
+  })
+}
+
+test "each saved net is of its own frame's slice, at the run's scale" with scenarios {
+  source = "travel to -0.9; turn xw 70 and turn yz 40 and travel to 0.6 over 6"
+  solid = Solid.duopyramid(3, 5).build()
+  var cuts = List<slice.Slice>()
+  timeline.play(solid, script.parse(source), pose => cuts.push(slice.cut(solid, pose)))
+  models = [2, 3, 5].map(frame => {
+    :solid(shell) = cuts[frame - 1] else panic("the slice is solid")
+    Model { frame, name: census.of(cuts[frame - 1]).name(), shell }
+  })
+
+  (option, radius) = each(("", 50), ("--radius 33", 33))
+  with_tool(() => {
+    expect run_command("3+5 --do '{source}' --net 5,2,3 {option}").exit_code == 0
+    expect read_file("frames/nets.html") == printout.page("3+5 duopyramid", models, Radius(radius))
+  })
+}
+
+test "a run without --net removes the old nets, and saves the same film" with scenarios {
+  with_tool(() => {
+    source = "--do 'turn xw 40 and travel to 0.6 over 3'"
+    expect run_command("{source} --net all").exit_code == 0
+    with_nets = film_in("frames")
+    expect with_nets.all(file => file is not none)
+
+    expect run_command("5-cell -n --net all").exit_code == 0
+    expect film_in("frames") == with_nets
+
+    expect run_command(source).exit_code == 0
+    expect film_in("frames")[..4] == with_nets[..4] and read_file("frames/nets.html") is none
   })
 }

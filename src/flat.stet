@@ -84,6 +84,8 @@ pub fn Shape.reach(self, direction: Point) -> F64 {
 
 fn Shape.outward(self, side: Int) -> Point { @side(side).direction().perpendicular().scale(-1) }
 
+pub fn Shape.outwards(self) -> List<Point> { List.filled_by(@corners.size, side => @outward(side)) }
+
 // Returns true if, going in this direction, the shape ends before the other begins.
 fn Shape.comes_before(self, other: Shape, direction: Point) -> Bool {
   @reach(direction) + other.reach(direction.scale(-1)) <= touching
@@ -105,4 +107,26 @@ pub fn Shape.overlaps(self, other: Shape) -> Bool {
   // A face may have a thousand sides, so the simpler shape's are tried first.
   if other.corners.size < @corners.size { return other.overlaps(self) }
   not @has_side_clear_of(other) and not other.has_side_clear_of(self)
+}
+
+// Returns directions in which the shape ends before the other begins, so a straight cut parts them.
+pub fn Shape.ways_toward(self, other: Shape) -> List<Point> {
+  (@outwards() + other.outwards().map(direction => direction.scale(-1))).filter(
+    direction => @comes_before(other, direction)
+  )
+}
+
+// Returns the part that goes no further than `limit` in this direction. There has to be some.
+pub fn Shape.cut_off(self, direction: Point, limit: F64) -> Shape {
+  var kept = List<Point>()
+  for at in 0..@corners.size {
+    side = @side(at)
+    (from, to) = (side.from.dot(direction) - limit, side.to.dot(direction) - limit)
+    if from <= touching { kept.push(side.from) }
+    if min(from, to) < -touching and max(from, to) > touching {
+      kept.push(side.from.mix(side.to, from / (from - to)))
+    }
+  }
+
+  Shape(kept)
 }

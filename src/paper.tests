@@ -16,6 +16,7 @@ pub data Sheet {
   words: Text,
   ruler: List<Line>,
   faces: List<Patch>,
+  tabs: List<Patch>,
   thin: List<Line>,
   heavy: List<Line>,
 }
@@ -32,6 +33,7 @@ pub fn sheets(page: Str) -> List<Sheet> {
       words: elements.filter(element => element.name == "text").map(text => text.text).join("|"),
       ruler: lines(ruler),
       faces: patches(elements, "face"),
+      tabs: patches(elements, "tab"),
       thin: lines(strokes.filter(path => path.number("stroke-width") < 0.2)),
       heavy: lines(strokes.filter(path => path.number("stroke-width") > 0.4)),
     }

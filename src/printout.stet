@@ -54,14 +54,19 @@ fn sheets(title: Str, model: Model, radius: Radius) -> List<Html> {
 
 fn piece(shell: Shell, surface: Surface, net: Net, placement: Placement) -> Html {
   var fills = List<Html>(), folds = List<Side>(), cuts = List<Side>()
-  for face, shape in net.pieces[placement.piece].faces {
+  laid = net.pieces[placement.piece]
+  for face, shape in laid.faces {
     cell = shell.faces[face].cell
     fills.push(
       "<polygon class='face' data-cell='{cell}' points='{outline(placement, shape)}' fill='{palette.of_cell(cell)}'/>\n"
     )
 
     for half in surface.halves_of(face) {
-      if not net.folds.has(half) {
+      if laid.tabs.get(half) is some(tab) {
+        fills.push("<polygon class='tab' points='{outline(placement, tab)}' fill='#eeeeee'/>\n")
+        folds.push(tab.side(0))
+        for side in 1..tab.corners.size { cuts.push(tab.side(side)) }
+      } else if not net.folds.has(half) {
         cuts.push(shape.side(half.side))
       } else if face < surface.twin(half).face {
         folds.push(shape.side(half.side))

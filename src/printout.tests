@@ -50,7 +50,7 @@ fn expect_tidy_sheets(sheets: [Sheet]) {
     )
     expect paper.length(sheet.ruler[0]) == 50 and not sheet.faces.is_empty()
 
-    patches = sheet.faces
+    patches = sheet.faces + sheet.tabs
     for patch in patches {
       expect patch.corners.all(corner => 0.5 < corner.x < 189.5 and 13 < corner.y < 249.5)
     }
@@ -59,30 +59,50 @@ fn expect_tidy_sheets(sheets: [Sheet]) {
   }
 }
 
-// An edge is either one thin line between two faces, or is cut apart. A sliver's lines are too
-// close together to tell which is which.
+// Returns how many tabs stand on the whole of this side. Each is pale, and is cut out all round.
+fn tabs_on(sheet: Sheet, half: Drawn) -> Int {
+  tabs = sheet.tabs.filter(tab => paper.is_reverse(tab.sides()[0], half.line))
+  for tab in tabs {
+    expect tab.element.get("fill") == "#eeeeee"
+    expect tab.corners.any(corner => paper.left_of(half.line, corner) < -0.99)
+    expect tab.sides()[1..].all(side => paper.times_drawn(sheet.heavy, side) > 0)
+  }
+
+  tabs.size
+}
+
+// An edge is either one thin line between two faces, or is cut apart and has one tab. A sliver's
+// lines are too close together to tell which is which.
 fn expect_edges(sheets: [Sheet], shell: Shell, sides: Map<(Int, Int), Drawn>) {
   has_slivers = sheets.any(sheet => sheet.faces.any(face => {
     face.area() < 0.01 or face.sides().any(side => paper.length(side) < 0.01)
   }))
 
-  var folds = 0
+  var folds = 0, tab_count = 0
   for (from, to) in shell.edges {
     halves = [(from, to), (to, from)].map(ends => sides.get(ends) else panic("it's drawn"))
     thin = halves.map(half => paper.times_drawn(sheets[half.sheet].thin, half.line))
     heavy = halves.map(half => paper.times_drawn(sheets[half.sheet].heavy, half.line))
     is_joined =
       halves[0].piece == halves[1].piece and paper.is_reverse(halves[0].line, halves[1].line)
+    tabs = halves.map(half => tabs_on(sheets[half.sheet], half))
+    is_folded = is_joined and tabs == [0, 0]
+    if not is_folded and paper.length(halves[0].line) >= 5 { expect tabs.sum() == 1 }
+    tab_count += tabs.sum()
     if has_slivers {
       expect thin[0] + heavy[0] > 0 and thin[1] + heavy[1] > 0
-    } else if is_joined and heavy == [0, 0] {
+    } else if is_folded and heavy == [0, 0] {
       expect thin == [1, 1]
       folds += 1
     } else {
-      expect thin == [0, 0] and heavy[0] > 0 and heavy[1] > 0
+      expect thin == tabs
+        and tabs.sum() <= 1
+        and (tabs.sum() == 1 or paper.length(halves[0].line) < 5)
+      for at in 0..2 { expect (heavy[at] == 0) == (tabs[at] == 1) }
     }
   }
 
+  expect has_slivers or tab_count == sheets.sum(sheet => sheet.tabs.size)
   pieces = Set.of(sides.map((_, half) => half.piece))
   if not has_slivers { expect folds == shell.faces.size - pieces.size }
 }
@@ -104,6 +124,7 @@ test "the tesseract's cube is one piece at the default size" {
   [cube] = sheets_of(middle_slice(Solid.regular(:tesseract).build(), Pose()), 50)
     else panic("it's on one sheet")
   expect cube.faces.all(face => face.element.get("data-piece") == "1")
+  expect cube.tabs.size == 7 and cube.tabs.all(tab => tab.area().is_near(45 * 5, 0.01))
 }
 
 test "a regular solid's nets fold into its slices" {

@@ -1,13 +1,19 @@
 // Unfolds a slice into pieces that lie flat without overlapping, and that each fit a sheet.
 //
 // A piece grows from one face, and takes every neighbor that it can. A face that's turned away at
-// one edge is tried again at its others, and what's left begins another piece.
+// one edge is tried again at its others, and what's left begins another piece. Each edge that's cut
+// apart keeps a stub of a tab clear, and the stubs grow into tabs once all of the faces are down.
 import ./extent { Extent }
 import ./flat { Point, Shape }
 import ./surface { Half, Surface }
+import ./tabs
 
-// Shapes are kept by their faces' indexes.
-pub data Piece { faces: Map<Int, Shape> = Map(), extent: Extent = Extent() }
+// Faces are kept by their indexes, and tabs by the halves that they stand on.
+pub data Piece {
+  faces: Map<Int, Shape> = Map(),
+  tabs: Map<Half, Shape> = Map(),
+  extent: Extent = Extent(),
+}
 
 // `folds` has both halves of each edge that stays joined, and `piece_of` says where each face is.
 pub data Net { pieces: List<Piece> = [], piece_of: Map<Int, Int> = Map(), folds: Set<Half> = Set() }
@@ -31,7 +37,11 @@ pub fn of(surface: Surface, room: Point) -> Net {
     }
   }
 
-  nets.min_by(net => (net.pieces.size, -net.folded_length(surface))) else panic("a slice has faces")
+  best = nets.find_min_by(net => (net.pieces.size, -net.folded_length(surface)))
+    else panic("a slice has faces")
+  var net = nets.swap_remove(best)
+  for half in net.pieces.flat_map(piece => piece.tabs.keys()) { net.grow_tab(surface, half) }
+  net
 }
 
 fn Net.folded_length(self, surface: Surface) -> F64 {
@@ -52,7 +62,7 @@ fn grow(surface: Surface, room: Point, order: [Int], pull: F64) -> Net {
     if net.piece_of.has(first) { continue }
     net.pieces.push(Piece {})
     start = surface.shapes[first]
-    if not net.add(room, first, start) { panic("one face fits a sheet") }
+    if not net.add(surface, room, first, start, none) { panic("one face and its tabs fit a sheet") }
 
     var openings = Heap<Opening>(), newest: Int? = first
     while newest is some(face) {
@@ -75,24 +85,92 @@ fn Net.join_next(edit self, surface: Surface, room: Point, edit openings: Heap<O
     half = (try openings.pop(is_cheaper)).half
     twin = surface.twin(half)
     if @piece_of.has(twin.face) { continue }
-    if @add(room, twin.face, surface.neighbor(half, @shape_of(half.face))) {
+    if @add(surface, room, twin.face, surface.neighbor(half, @shape_of(half.face)), twin) {
       @folds.extend([half, twin])
       return twin.face
     }
   }
 }
 
-// Puts a face in the newest piece, unless it would overlap or the piece would no longer fit.
-fn Net.add(edit self, room: Point, face: Int, shape: Shape) -> Bool {
+// Puts a face in the newest piece, joined along `fold`. Returns false, and leaves the net as it
+// was, if the face would overlap, if the piece would no longer fit, or if a tab would have no room.
+fn Net.add(edit self, surface: Surface, room: Point, face: Int, shape: Shape, fold: Half?) -> Bool {
   newest = @pieces.size - 1
   extent = @pieces[newest].extent.including(shape)
   if extent.fit(room) is none { return false }
   if @pieces[newest].faces.any((_, other) => other.overlaps(shape)) { return false }
 
+  covered = @pieces[newest].tabs.filter_map((half, stub) => {
+    if stub.overlaps(shape) { (half, stub) } else { none }
+  })
+
+  newly_cut = surface.halves_of(face).filter(half => {
+    half != fold and @piece_of.has(surface.twin(half).face) and tabs.is_needed(surface.length(half))
+  })
+
   @pieces[newest].faces[face] = shape
-  @pieces[newest].extent = extent
   @piece_of[face] = newest
+  for (half, _) in covered { @remove_tab(half) }
+  if @add_stubs(surface, covered.map(((half, _)) => half) + newly_cut) {
+    @pieces[newest].extent = extent
+    return true
+  }
+
+  for (half, stub) in covered { @put_tab(half, stub) }
+  _ = @pieces[newest].faces.swap_remove(face)
+  _ = @piece_of.swap_remove(face)
+  false
+}
+
+// Gives each of these edges a stub on one half or the other, or else gives none of them any.
+fn Net.add_stubs(edit self, surface: Surface, edges: [Half]) -> Bool {
+  var added = List<Half>()
+  for edge in edges {
+    [(half, stub), ..] = @clear_stubs(surface, edge) else {
+      for done in added { @remove_tab(done) }
+      return false
+    }
+
+    @put_tab(half, stub)
+    added.push(half)
+  }
+
   true
+}
+
+// Returns the stubs that there's room for, on both halves of an edge that has none.
+fn Net.clear_stubs(self, surface: Surface, edge: Half) -> List<(Half, Shape)> {
+  var clear = List<(Half, Shape)>()
+  for half in [edge, surface.twin(edge)] {
+    piece = @pieces[@home(half.face)]
+    for stub in tabs.stubs(@shape_of(half.face).side(half.side)) {
+      is_blocked = piece.faces.any((face, shape) => face != half.face and shape.overlaps(stub))
+        or piece.tabs.any((_, tab) => tab.overlaps(stub))
+      if not is_blocked { clear.push((half, stub)) }
+    }
+  }
+
+  clear
+}
+
+// Replaces an edge's stub with the largest tab that either of its halves has room for.
+fn Net.grow_tab(edit self, surface: Surface, edge: Half) {
+  var best = (edge, @remove_tab(edge))
+  for (half, stub) in @clear_stubs(surface, edge) {
+    piece = @pieces[@home(half.face)]
+    others = piece.faces.filter_map((face, shape) => if face == half.face { none } else { shape })
+    mate = surface.neighbor(half, @shape_of(half.face))
+    tab = tabs.grown(stub, mate, others + piece.tabs.values())
+    if tab.area() > best.1.area() { best = (half, tab) }
+  }
+
+  @put_tab(best.0, best.1)
+}
+
+fn Net.put_tab(edit self, half: Half, tab: Shape) { @pieces[@home(half.face)].tabs[half] = tab }
+
+fn Net.remove_tab(edit self, half: Half) -> ignorable Shape {
+  @pieces[@home(half.face)].tabs.swap_remove(half) else panic("the half has a tab")
 }
 
 fn Net.home(self, face: Int) -> Int { @piece_of.get(face) else panic("the face has been laid") }

@@ -18,6 +18,11 @@ test "a cube is one piece, until it's too large for a sheet" {
   expect of(surface_of("tesseract", 0, 80), page).pieces.size == 2
 }
 
+// Returns a piece's faces, and the tabs that it would still need if it were joined at `fold`.
+fn paper_of(piece: Piece, fold: Half) -> List<Shape> {
+  piece.faces.values() + piece.tabs.filter_map((half, tab) => if half == fold { none } else { tab })
+}
+
 // Returns true if the piece with this half's twin could be joined on here. They have to be well
 // clear of what would stop that.
 fn could_join(net: Net, surface: Surface, half: Half) -> Bool {
@@ -25,13 +30,14 @@ fn could_join(net: Net, surface: Surface, half: Half) -> Bool {
   (kept, loose) = (net.pieces[net.home(half.face)], net.pieces[net.home(twin.face)])
   (now, wanted) = (net.shape_of(twin.face).side(twin.side), net.shape_of(half.face).side(half.side))
   turn = point(-now.direction().dot(wanted.direction()), -now.direction().cross(wanted.direction()))
-  var extent = kept.extent
-  for _, shape in loose.faces {
-    moved = shape.moved(turn, wanted.to - now.from.rotate(turn))
-    if kept.faces.any((_, other) => other.overlaps(moved)) { return false }
-    extent = extent.including(moved)
+  shift = wanted.to - now.from.rotate(turn)
+  for shape in paper_of(loose, twin) {
+    moved = shape.moved(turn, shift)
+    if paper_of(kept, half).any(other => other.overlaps(moved)) { return false }
   }
 
+  var extent = kept.extent
+  for _, shape in loose.faces { extent = extent.including(shape.moved(turn, shift)) }
   extent.fit(page - point(4, 4)) is not none
 }
 

@@ -11,12 +11,16 @@ pub const blur: F64 = 3e-4
 
 pub data Patch { element: Element, corners: List<Spot> }
 
+// `box` is around the digits, and its first side is their baseline.
+pub data Number { text: Text, box: Patch }
+
 pub data Sheet {
   root: Element,
   words: Text,
   ruler: List<Line>,
   faces: List<Patch>,
   tabs: List<Patch>,
+  numbers: List<Number>,
   thin: List<Line>,
   heavy: List<Line>,
 }
@@ -34,6 +38,7 @@ pub fn sheets(page: Str) -> List<Sheet> {
       ruler: lines(ruler),
       faces: patches(elements, "face"),
       tabs: patches(elements, "tab"),
+      numbers: of_class(elements, "number").filter(e => e.name == "text").map(text => number(text)),
       thin: lines(strokes.filter(path => path.number("stroke-width") < 0.2)),
       heavy: lines(strokes.filter(path => path.number("stroke-width") > 0.4)),
     }
@@ -49,6 +54,34 @@ fn patches(elements: [Element], class: Str) -> List<Patch> {
     points = element.get("points") else panic("a polygon has points")
     Patch { element, corners: points.words().map(word => spot(word)) }
   })
+}
+
+fn number(element: Element) -> Number {
+  turn = element.get("transform") else panic("a number is turned")
+  [degrees, x, y] = turn.trim_prefix("rotate(")
+      .trim_suffix(")")
+      .words()
+      .filter_map(n => n.to_float())
+    else panic("it's turned about a point")
+  expect x == element.number("x") and y == element.number("y")
+  expect element.get("text-anchor") == "middle"
+
+  size = element.number("font-size")
+  (foot, along) =
+    (vectors.vec2(x, y), vectors.vec2(degrees.to_radians().cos(), degrees.to_radians().sin()))
+  right = along.scale(F64(element.text.size) * 0.556 * size / 2)
+  up = vectors.vec2(along.y, -along.x).scale(0.716 * size)
+  corners: List<Spot> = [foot - right, foot + right, foot + right + up, foot - right + up]
+  Number { text: element.text, box: Patch { element, corners } }
+}
+
+// Returns true if the number is upright on the line, and just above it.
+pub fn Number.stands_on(self, line: Line) -> Bool {
+  (start, end) = @box.sides()[0]
+  (along, foot) = (line.1 - line.0, start.mix(end, 0.5))
+  [start, end].all(spot => left_of(line, spot).is_near(0.45, 0.005))
+    and (end - start).dot(along) > 0
+    and 0 < (foot - line.0).dot(along) < along.length_squared()
 }
 
 fn lines(paths: [Element]) -> List<Line> {

@@ -1,6 +1,7 @@
 // Draws nets as SVG sheets, in a web page that prints them at true size.
 import markup
 import ./flat { Point, Shape, Side }
+import ./labels { Label }
 import ./measure { Radius }
 import ./packing { Placement }
 import ./palette
@@ -33,18 +34,20 @@ pub fn page(title: Str, models: [Model], radius: Radius) -> Text {
 fn sheets(title: Str, model: Model, radius: Radius) -> List<Html> {
   surface = Surface(model.shell, radius)
   net = unfold.of(surface, packing.room)
+  numbers = labels.of(surface, net)
   packed = packing.pack(net.pieces)
   (width, height) = (packing.sheet.x, packing.sheet.y)
   var drawn = List<Html>()
   for index, placements in packed {
+    pieces = placements.map(at => piece(model.shell, surface, net, numbers[at.piece], at))
     drawn.push("""
       <svg xmlns="http://www.w3.org/2000/svg" width="{width}mm" height="{height}mm" viewBox="0 0 {width} {height}" font-family="Helvetica, Arial, sans-serif" stroke-linejoin="round" stroke-linecap="round">
       <text x="1" y="5" font-size="4" font-weight="bold">{title} · frame {model.frame} · {model.name}</text>
       <text x="189" y="5" font-size="3" text-anchor="end">sheet {index + 1} of {packed.size}</text>
       <path class="ruler" d="M1,11L51,11M1,8L1,11M11,9.5L11,11M21,9.5L21,11M31,9.5L31,11M41,9.5L41,11M51,8L51,11" fill="none" stroke="black" stroke-width="0.2"/>
       <text x="53" y="11" font-size="3">50 mm</text>
-      <text x="189" y="11" font-size="2.6" text-anchor="end">Cut the heavy lines, and fold the thin ones. The printed side is the outside.</text>
-      {placements.map(placement => piece(model.shell, surface, net, placement))}</svg>
+      <text x="189" y="11" font-size="2.6" text-anchor="end">Cut the heavy lines, and fold the thin ones with the print outside. Glue each tab behind its number.</text>
+      {pieces}</svg>
 
       """)
   }
@@ -52,7 +55,7 @@ fn sheets(title: Str, model: Model, radius: Radius) -> List<Html> {
   drawn
 }
 
-fn piece(shell: Shell, surface: Surface, net: Net, placement: Placement) -> Html {
+fn piece(shell: Shell, surface: Surface, net: Net, numbers: [Label], placement: Placement) -> Html {
   var fills = List<Html>(), folds = List<Side>(), cuts = List<Side>()
   laid = net.pieces[placement.piece]
   for face, shape in laid.faces {
@@ -78,9 +81,17 @@ fn piece(shell: Shell, surface: Surface, net: Net, placement: Placement) -> Html
     <g data-piece="{placement.piece + 1}">
     {fills}<path class="fold" d="{path(placement, folds)}" fill="none" stroke="black" stroke-width="0.12"/>
     <path class="cut" d="{path(placement, cuts)}" fill="none" stroke="black" stroke-width="0.45"/>
+    <g class="number" text-anchor="middle">{numbers.map(label => number(placement, label))}</g>
     </g>
 
     """
+}
+
+fn number(placement: Placement, label: Label) -> Html {
+  (x, y) = on_sheet(placement, label.foot)
+  direction = label.direction.rotate(placement.turn)
+  degrees = (-direction.y).atan2(direction.x).to_degrees().round_to(2)
+  "<text x='{x}' y='{y}' font-size='{label.size}' transform='rotate({degrees} {x} {y})'>{label.number}</text>\n"
 }
 
 fn outline(placement: Placement, shape: Shape) -> Text {

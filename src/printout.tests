@@ -51,11 +51,12 @@ fn expect_tidy_sheets(sheets: [Sheet]) {
     expect paper.length(sheet.ruler[0]) == 50 and not sheet.faces.is_empty()
 
     patches = sheet.faces + sheet.tabs
-    for patch in patches {
+    for patch in patches + sheet.numbers.map(number => number.box) {
       expect patch.corners.all(corner => 0.5 < corner.x < 189.5 and 13 < corner.y < 249.5)
     }
 
     paper.expect_apart(patches)
+    paper.expect_apart(sheet.numbers.map(number => number.box))
   }
 }
 
@@ -107,12 +108,34 @@ fn expect_edges(sheets: [Sheet], shell: Shell, sides: Map<(Int, Int), Drawn>) {
   if not has_slivers { expect folds == shell.faces.size - pieces.size }
 }
 
+// Each edge with a tab has a number at both halves, which is printed nowhere else.
+fn expect_numbers(sheets: [Sheet], shell: Shell, sides: Map<(Int, Int), Drawn>) {
+  var unused = Map<Text, List<(Int, paper.Number)>>()
+  for index, sheet in sheets {
+    for number in sheet.numbers { unused.get_or_insert(number.text, []).push((index, number)) }
+  }
+
+  expect unused.all((_, places) => places.size == 2)
+  expect unused.size == sheets.sum(sheet => sheet.tabs.size)
+  for (from, to) in shell.edges {
+    halves = [(from, to), (to, from)].map(ends => sides.get(ends) else panic("it's drawn"))
+    if halves.all(half => tabs_on(sheets[half.sheet], half) == 0) { continue }
+    unused.retain((_, places) => not [0, 1].any(first => [0, 1].all(at => {
+      (sheet, number) = places[(first + at) % 2]
+      sheet == halves[at].sheet and number.stands_on(halves[at].line)
+    })))
+  }
+
+  expect unused.is_empty()
+}
+
 fn expect_true_net(solid: Polytope, pose: Pose, radius: Radius) {
   :solid(shell) = slice.cut(solid, pose) else return
   sheets = sheets_of(shell, radius)
   sides = expect_true_faces(sheets, shell, radius)
   expect_tidy_sheets(sheets)
   expect_edges(sheets, shell, sides)
+  expect_numbers(sheets, shell, sides)
 }
 
 fn middle_slice(solid: Polytope, pose: Pose) -> Shell {
@@ -125,6 +148,17 @@ test "the tesseract's cube is one piece at the default size" {
     else panic("it's on one sheet")
   expect cube.faces.all(face => face.element.get("data-piece") == "1")
   expect cube.tabs.size == 7 and cube.tabs.all(tab => tab.area().is_near(45 * 5, 0.01))
+}
+
+test "a number is inside its face, where there's room, so it isn't cut away" {
+  solid = Solid.regular(each(Regular.all)).build()
+  for sheet in sheets_of(middle_slice(solid, Pose().aimed(solid, :corner)), Radius(each(25, 50))) {
+    for number in sheet.numbers {
+      expect sheet.faces.any(face => face.sides().all(side => {
+        number.box.corners.all(corner => paper.left_of(side, corner) > 0)
+      }))
+    }
+  }
 }
 
 test "a regular solid's nets fold into its slices" {

@@ -2,9 +2,9 @@
 
 ## Open questions
 - How thin may a glue tab be trimmed? On a very round slice, the two halves of an edge can lie a hair
-  apart, with no room for a tab between them. For now a tab is at least 1 mm deep, and a face that
-  would lie on that much of one counts as an overlap, so it goes in another piece. A larger minimum
-  would be easier to glue, and would make more pieces.
+  apart, with no room for a tab between them. For now a tab may be as little as 0.25 mm deep. A face
+  that would lie on even that much counts as an overlap, so it goes in another piece. A larger minimum
+  would be easier to glue, but at 1 mm the 600-cell's nets have about three times as many pieces.
 
 ## Rules that must always hold
 1. Every solid slice is closed and in one piece: each edge joins exactly two faces, each face has

@@ -65,7 +65,7 @@ fn tabs_on(sheet: Sheet, half: Drawn) -> Int {
   tabs = sheet.tabs.filter(tab => paper.is_reverse(tab.sides()[0], half.line))
   for tab in tabs {
     expect tab.element.get("fill") == "#eeeeee"
-    expect tab.corners.any(corner => paper.left_of(half.line, corner) < -0.99)
+    expect tab.corners.any(corner => paper.left_of(half.line, corner) < -0.249)
     expect tab.sides()[1..].all(side => paper.times_drawn(sheet.heavy, side) > 0)
   }
 

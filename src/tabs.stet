@@ -6,15 +6,20 @@ import ./flat { Shape, Side }
 const shortest_edge: F64 = 4.95
 
 const full_depth: F64 = 5
-const least_depth: F64 = 1
+
+// How deep a tab should be, and then what to settle for before a net is split. The last is too
+// thin to hold glue, but with any more, a round slice sheds single faces as pieces of their own.
+pub const depths: [F64; 3] = [3, 1, 0.25]
 
 pub fn is_needed(edge_length: F64) -> Bool { edge_length >= shortest_edge }
 
-// Returns the least that a tab can be trimmed to. Those that lean fit in a narrow wedge of paper.
-pub fn stubs(side: Side) -> List<Shape> {
+// Returns the least tabs that are this deep, or as near as a short side allows. Those that lean fit
+// in a narrow wedge of paper.
+pub fn stubs(side: Side, depth: F64) -> List<Shape> {
   base = side.reversed()
-  peaks: [F64; 3] = [0.5, 0.25, 0.75]
-  peaks.map(peak => Shape([base.from, base.to, base.at(peak * base.length(), least_depth)]))
+  height = min(depth, base.length() / 4)
+  peaks: [F64; 3] = [base.length() / 2, height, base.length() - height]
+  peaks.map(peak => Shape([base.from, base.to, base.at(peak, height)]))
 }
 
 // Returns a whole tab on the stub's base, trimmed so that it can be glued behind `mate`, and so

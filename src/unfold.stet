@@ -1,8 +1,9 @@
 // Unfolds a slice into pieces that lie flat without overlapping, and that each fit a sheet.
 //
 // A piece grows from one face, and takes every neighbor that it can. A face that's turned away at
-// one edge is tried again at its others, and what's left begins another piece. Each edge that's cut
-// apart keeps a stub of a tab clear, and the stubs grow into tabs once all of the faces are down.
+// one edge is tried again at its others, then with thinner tabs, and what's left begins another
+// piece. Each edge that's cut apart keeps a stub of a tab clear, and the stubs grow into tabs once
+// all of the faces are down.
 import ./extent { Extent }
 import ./flat { Point, Shape }
 import ./surface { Half, Surface }
@@ -50,10 +51,11 @@ fn Net.folded_length(self, surface: Surface) -> F64 {
   total
 }
 
-// A side of the growing piece, where a neighbor may be joined. The lowest cost is tried first.
-data Opening { half: Half, cost: F64 }
+// A side of the growing piece, where a neighbor may be joined. The lowest cost is tried first,
+// of those that have been `turned_away` least often. Each time, it asks less depth of its tabs.
+data Opening { half: Half, cost: F64, turned_away: Int = 0 }
 
-fn is_cheaper(a: Opening, b: Opening) -> Bool { a.cost < b.cost }
+fn is_cheaper(a: Opening, b: Opening) -> Bool { (a.turned_away, a.cost) < (b.turned_away, b.cost) }
 
 // Each piece starts from the first face in `order` that's left.
 fn grow(surface: Surface, room: Point, order: [Int], pull: F64) -> Net {
@@ -62,7 +64,9 @@ fn grow(surface: Surface, room: Point, order: [Int], pull: F64) -> Net {
     if net.piece_of.has(first) { continue }
     net.pieces.push(Piece {})
     start = surface.shapes[first]
-    if not net.add(surface, room, first, start, none) { panic("one face and its tabs fit a sheet") }
+    if not net.add(surface, room, first, start, none, tabs.depths[0]) {
+      panic("one face and its tabs fit a sheet")
+    }
 
     var openings = Heap<Opening>(), newest: Int? = first
     while newest is some(face) {
@@ -82,19 +86,31 @@ fn grow(surface: Surface, room: Point, order: [Int], pull: F64) -> Net {
 // Joins a face to the newest piece at the first opening that works, and returns that face.
 fn Net.join_next(edit self, surface: Surface, room: Point, edit openings: Heap<Opening>) -> Int? {
   loop {
-    half = (try openings.pop(is_cheaper)).half
+    opening = try openings.pop(is_cheaper)
+    (half, depth) = (opening.half, tabs.depths[opening.turned_away])
     twin = surface.twin(half)
     if @piece_of.has(twin.face) { continue }
-    if @add(surface, room, twin.face, surface.neighbor(half, @shape_of(half.face)), twin) {
+    if @add(surface, room, twin.face, surface.neighbor(half, @shape_of(half.face)), twin, depth) {
       @folds.extend([half, twin])
       return twin.face
     }
+
+    again = Opening { ..opening, turned_away: opening.turned_away + 1 }
+    if again.turned_away < tabs.depths.size { openings.push(again, is_cheaper) }
   }
 }
 
 // Puts a face in the newest piece, joined along `fold`. Returns false, and leaves the net as it
 // was, if the face would overlap, if the piece would no longer fit, or if a tab would have no room.
-fn Net.add(edit self, surface: Surface, room: Point, face: Int, shape: Shape, fold: Half?) -> Bool {
+fn Net.add(
+  edit self,
+  surface: Surface,
+  room: Point,
+  face: Int,
+  shape: Shape,
+  fold: Half?,
+  depth: F64,
+) -> Bool {
   newest = @pieces.size - 1
   extent = @pieces[newest].extent.including(shape)
   if extent.fit(room) is none { return false }
@@ -111,7 +127,7 @@ fn Net.add(edit self, surface: Surface, room: Point, face: Int, shape: Shape, fo
   @pieces[newest].faces[face] = shape
   @piece_of[face] = newest
   for (half, _) in covered { @remove_tab(half) }
-  if @add_stubs(surface, covered.map(((half, _)) => half) + newly_cut) {
+  if @add_stubs(surface, covered.map(((half, _)) => half) + newly_cut, depth) {
     @pieces[newest].extent = extent
     return true
   }
@@ -123,10 +139,10 @@ fn Net.add(edit self, surface: Surface, room: Point, face: Int, shape: Shape, fo
 }
 
 // Gives each of these edges a stub on one half or the other, or else gives none of them any.
-fn Net.add_stubs(edit self, surface: Surface, edges: [Half]) -> Bool {
+fn Net.add_stubs(edit self, surface: Surface, edges: [Half], depth: F64) -> Bool {
   var added = List<Half>()
   for edge in edges {
-    [(half, stub), ..] = @clear_stubs(surface, edge) else {
+    [(half, stub), ..] = @clear_stubs(surface, edge, depth) else {
       for done in added { @remove_tab(done) }
       return false
     }
@@ -139,11 +155,11 @@ fn Net.add_stubs(edit self, surface: Surface, edges: [Half]) -> Bool {
 }
 
 // Returns the stubs that there's room for, on both halves of an edge that has none.
-fn Net.clear_stubs(self, surface: Surface, edge: Half) -> List<(Half, Shape)> {
+fn Net.clear_stubs(self, surface: Surface, edge: Half, depth: F64) -> List<(Half, Shape)> {
   var clear = List<(Half, Shape)>()
   for half in [edge, surface.twin(edge)] {
     piece = @pieces[@home(half.face)]
-    for stub in tabs.stubs(@shape_of(half.face).side(half.side)) {
+    for stub in tabs.stubs(@shape_of(half.face).side(half.side), depth) {
       is_blocked = piece.faces.any((face, shape) => face != half.face and shape.overlaps(stub))
         or piece.tabs.any((_, tab) => tab.overlaps(stub))
       if not is_blocked { clear.push((half, stub)) }
@@ -156,7 +172,7 @@ fn Net.clear_stubs(self, surface: Surface, edge: Half) -> List<(Half, Shape)> {
 // Replaces an edge's stub with the largest tab that either of its halves has room for.
 fn Net.grow_tab(edit self, surface: Surface, edge: Half) {
   var best = (edge, @remove_tab(edge))
-  for (half, stub) in @clear_stubs(surface, edge) {
+  for (half, stub) in tabs.depths.flat_map(depth => @clear_stubs(surface, edge, depth)) {
     piece = @pieces[@home(half.face)]
     others = piece.faces.filter_map((face, shape) => if face == half.face { none } else { shape })
     mate = surface.neighbor(half, @shape_of(half.face))

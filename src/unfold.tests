@@ -18,6 +18,12 @@ test "a cube is one piece, until it's too large for a sheet" {
   expect of(surface_of("tesseract", 0, 80), page).pieces.size == 2
 }
 
+test "a round slice has some thin tabs, and isn't split to make room for deeper ones" {
+  net = of(surface_of(each("600-cell", "14+15"), 11, 30), page)
+  [piece] = net.pieces else panic("it's in one piece")
+  expect piece.tabs.any((_, tab) => tab.area() / tab.side(0).length() < 0.5)
+}
+
 // Returns a piece's faces, and the tabs that it would still need if it were joined at `fold`.
 fn paper_of(piece: Piece, fold: Half) -> List<Shape> {
   piece.faces.values() + piece.tabs.filter_map((half, tab) => if half == fold { none } else { tab })

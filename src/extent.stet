@@ -21,14 +21,16 @@ pub data Fit { turn: Point, low: Point, size: Point }
 
 // Returns the turn that puts the piece in the smallest box, of those that are no larger than
 // `room`.
+// A slanted piece is harder to rule and cut, so its box counts as a quarter larger.
 pub fn Extent.fit(self, room: Point) -> Fit? {
   var best: Fit? = none, best_area = F64.infinity()
   for degrees in 0..180 {
     low = point(-@reaches[degrees + 180], -@reaches[(degrees + 270) % 360])
     size = point(@reaches[degrees], @reaches[degrees + 90]) - low
-    if size.x <= room.x and size.y <= room.y and size.x * size.y < best_area {
+    area = size.x * size.y * if degrees % 90 == 0 { 1 } else { 1.25 }
+    if size.x <= room.x and size.y <= room.y and area < best_area {
       best = Fit { turn: directions[(360 - degrees) % 360], low, size }
-      best_area = size.x * size.y
+      best_area = area
     }
   }
 

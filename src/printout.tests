@@ -147,6 +147,7 @@ test "the tesseract's cube is one piece at the default size" {
   [cube] = sheets_of(middle_slice(Solid.regular(:tesseract).build(), Pose()), 50)
     else panic("it's on one sheet")
   expect cube.faces.all(face => face.element.get("data-piece") == "1")
+  expect cube.faces[0].sides().all(((from, to)) => from.x == to.x or from.y == to.y)
   expect cube.tabs.size == 7 and cube.tabs.all(tab => tab.area().is_near(45 * 5, 0.01))
 }
 

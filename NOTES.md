@@ -71,3 +71,5 @@
 - A frame that's listed twice in `--net` counts once toward the 2,000 faces.
 - A length or a volume that's halfway between two tenths is rounded up. A slice that's too small to
   fold still gets its net, and may measure 0.0.
+- If a cell is level to within a millionth of a degree as a corner touches our space, the 1e-12
+  tolerance can leave a face of the slice slightly bent. Its net has the true sides, and is flat.

@@ -4,6 +4,7 @@ import ./polytope { Polytope }
 import ./pose { Part, Plane, Pose }
 import ./slice
 import ./solids { Regular, Solid }
+import ./space { Vec3 }
 
 fn sheets_of(shell: Shell, radius: Radius) -> List<Sheet> {
   paper.sheets(page("3x5 duoprism", [Model { frame: 12, name: "a shape", shell }], radius))
@@ -11,6 +12,21 @@ fn sheets_of(shell: Shell, radius: Radius) -> List<Sheet> {
 
 // Where a side of one of the slice's faces is drawn.
 data Drawn { sheet: Int, piece: Text, line: Line }
+
+// Returns how far one of the slice's faces is from flat. That's only more than rounding error if
+// its cell is level to within a hair, and then no flat paper could match its diagonals (see
+// NOTES.md).
+fn warp(corners: [Vec3]) -> F64 {
+  spokes = corners.map(corner => corner - corners[0])
+  var normal = spokes[0]
+  for at in 2..spokes.size { normal = normal + spokes[at - 1].cross(spokes[at]) }
+  var most: F64 = 0
+  for spoke in spokes {
+    most = max(most, spoke.dot(normal.normalize_or_zero()).abs())
+  }
+
+  most
+}
 
 // Expects each face once, at its true shape, the right way up and in its cell's color. Returns
 // where each of their sides is, by the corners of the slice that it runs between.
@@ -21,11 +37,14 @@ fn expect_true_faces(sheets: [Sheet], shell: Shell, radius: Radius) -> Map<(Int,
       face = left.swap_remove(patch.element.get("data-cell") else "") else panic("it's drawn once")
       expect patch.element.get("fill") == "{palette.of_cell(face.cell)}"
       expect patch.corners.size == face.corners.size
-      expect patch.area() > -blur * patch.sides().map(side => paper.length(side)).sum()
+      expect patch.area() >= -blur * patch.sides().map(side => paper.length(side)).sum()
+      bend = warp(face.corners.map(corner => shell.corners[corner].scale(F64(radius))))
       for a, from in face.corners {
         for b, to in face.corners[..a] {
           real = (shell.corners[from] - shell.corners[to]).length() * F64(radius)
-          expect paper.length((patch.corners[a], patch.corners[b])).is_near(real, blur)
+          is_side = a == b + 1 or (b == 0 and a == face.corners.size - 1)
+          slack = if is_side { blur } else { blur + 2 * bend }
+          expect paper.length((patch.corners[a], patch.corners[b])).is_near(real, slack)
         }
       }
 
@@ -200,4 +219,41 @@ test "a round solid's nets fold into its slices" {
   solid = (solids.parse(each("3x200", "200+3", "40x40", "14+15")) else panic("it's known")).build()
   expect_true_net(solid, Pose().turned(:xz, 90).turned(:yw, 90).moved_to(0.1), 80)
   expect_true_net(solid, Pose().turned(:xw, 20).turned(:yw, 33).moved_to(0.1), 50)
+}
+
+type Digits = Int where 3 <= it <= 14
+
+// A very small number, of any size from well below the tolerances to well above them.
+data Hair { steps: i8, digits: Digits }
+
+fn Hair.size(self) -> F64 { F64(@steps) * F64(10).powi(-@digits) }
+
+type FewHairs = List<(Plane, Hair)> where it.size <= 4
+
+test "a net folds into its slice when some of its faces are slivers" (
+  small: Small,
+  part: Part,
+  turns: FewHairs,
+  corner: u8,
+  miss: Hair,
+  radius: Radius,
+) {
+  set_time_limit(120s)
+  solid = small.build()
+  var pose = Pose().aimed(solid, part)
+  for (plane, degrees) in turns { pose = pose.turned(plane, degrees.size()) }
+  arrival = -pose.rotate(solid.corners[Int(corner) % solid.corners.size]).w
+  expect_true_net(solid, pose.moved_to(arrival + miss.size()), radius)
+}
+
+test "a net folds into its slice when a cell is level to within a hair" {
+  set_time_limit(120s)
+  solid = (solids.parse(each("tesseract", "24-cell", "5x7")) else panic("it's known")).build()
+  tilt = F64(10).powi(-each(3, 6, 8, 9, 10, 11))
+  pose = Pose().aimed(solid, :cell).turned(:xw, 3 * tilt).turned(:yw, 7 * tilt).turned(:zw, tilt)
+  for corner in solid.cells[0].corners.first_items(4) {
+    for miss in [0, 0.9e-12] {
+      expect_true_net(solid, pose.moved_to(miss - pose.rotate(solid.corners[corner]).w), 50)
+    }
+  }
 }

@@ -40,7 +40,7 @@ data Options {
   dry_run: Bool,  // only name the shapes, and save nothing
   big: Bool,  // save a film of over 10,000 frames, or 10,000,000 frames times edges
   net: Text?,  // make paper nets of the slices in these frames, as in 3,5,6, or all for each shape
-  radius: Radius?,  // the solid's radius in the nets, from 10 to 80 mm (50 if it isn't given)
+  radius: Radius?,  // the solid's radius in the nets, in millimeters, or 50 if it isn't given
 }
   where script is none or steps is none, "give --script or --do, but not both",
     radius is none or net is not none, "--radius needs --net"

@@ -51,5 +51,19 @@ expect_exit 0 "$PROGRAM" 5-cell --do 'hold 10000; travel to 2' --big
 expect_text out 'saved 10,001 frames'
 expect_text frames/frame-10001.svg '>nothing<'
 
+# The most faces that can be saved, as one net and as the most nets, and the faces with most sides.
+expect_faces() { test "$(grep -o "class='face'" frames/nets.html | wc -l)" -eq "$1"; }
+expect_exit 0 "$PROGRAM" 1000+4 --do 'hold 1' --net 1 --radius 80
+expect_faces 2000
+expect_exit 0 "$PROGRAM" 5-cell --do 'hold 500' --net "$(seq -s , 500)"
+expect_text out 'saved 500 nets'
+expect_faces 2000
+expect_exit 0 "$PROGRAM" 1000x3 --do 'hold 1' --net all --radius 80
+expect_faces 1002
+
+expect_exit 2 "$PROGRAM" 5-cell --do 'hold 501' --net "$(seq -s , 501)" --big --out never
+expect_text err '--net'
+test ! -e never
+
 expect_exit 0 "$PROGRAM" --help
 expect_text out usage

@@ -9,12 +9,15 @@ pub data Label { number: Int, foot: Point, direction: Point, size: F64, box: Sha
 
 // These are in order of preference. A place is a fraction of the way along the edge. If a face's
 // labels all keep to the second order, they make a pinwheel, which leaves them more room.
-const sizes: [F64; 5] = [3.2, 2.5, 1.9, 1.5, 1.2]
+const sizes: [F64; 6] = [3.2, 2.5, 1.9, 1.5, 1.2, last_resort]
 
 const orders: [[F64; 7]; 2] = [
   [0.5, 0.38, 0.62, 0.26, 0.74, 0.14, 0.86],
   [0.38, 0.26, 0.5, 0.14, 0.62, 0.74, 0.86],
 ]
+
+// This size needs a magnifying glass, so it's only used where larger numbers would run together.
+const last_resort: F64 = 0.8
 
 // A number is this far above its edge, and keeps `padding` clear on its other sides.
 const gap: F64 = 0.45
@@ -43,14 +46,15 @@ fn of_piece(surface: Surface, piece: Piece, numbers: Map<Half, Int>) -> List<Lab
     tries =
       sizes.flat_map(size => orders.map(places => arrange(wanted, size, places, shape, labels)))
     labels.extend(
-      tries.min_by(tried => (tried.clashes, tried.spill))?.labels else panic("there are sizes")
+      tries.min_by(tried => (tried.clashes, tried.size == last_resort, tried.spill))?.labels
+        else panic("there are sizes")
     )
   }
 
   labels
 }
 
-data Arrangement { labels: List<Label> = [], clashes: Int = 0, spill: F64 = 0 }
+data Arrangement { size: F64, labels: List<Label> = [], clashes: Int = 0, spill: F64 = 0 }
 
 fn arrange(
   wanted: [(Int, Side)],
@@ -60,7 +64,7 @@ fn arrange(
   earlier: [Label],
 ) -> Arrangement {
   walls = face.outwards().map(direction => (direction, face.reach(direction)))
-  var done = Arrangement {}
+  var done = Arrangement { size }
   for (number, side) in wanted {
     choices = places.map(place => {
       choice = label(number, side, size, place)

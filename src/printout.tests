@@ -257,3 +257,9 @@ test "a net folds into its slice when a cell is level to within a hair" {
     }
   }
 }
+
+test "numbers keep apart where many thin faces meet" {
+  set_time_limit(120s)
+  shell = middle_slice(Solid.duopyramid(60, 60).build(), Pose().turned(:xw, 20).turned(:yw, 33))
+  expect_tidy_sheets(sheets_of(shell, 80))
+}

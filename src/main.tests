@@ -294,6 +294,15 @@ test "a run that stops early doesn't leave the last run's flipbook to play its f
   })
 }
 
+test "old nets are removed before any frame is" with scenarios {
+  with_tool(() => {
+    expect run_command("--do 'hold 2' --net 1").exit_code == 0
+    write_file("frames/frame-00003.svg/in-the-way", "")
+    expect run_command("5-cell --do 'hold 3'").exit_code == 1
+    expect read_file("frames/nets.html") is none
+  })
+}
+
 // Returns the first three frames in a folder, its flipbook and its nets.
 fn film_in(folder: Str) -> List<Text?> {
   ["frame-00001.svg", "frame-00002.svg", "frame-00003.svg", "flipbook.html", "nets.html"].map(

@@ -63,3 +63,15 @@ test "each face is in one piece, and no two pieces could be one" {
     }
   }
 }
+
+// Growing the tabs could hide a clash, as could choosing the best try. So this looks before either.
+test "in every try, no stub overlaps a face or another stub" {
+  surface = surface_of(each("120-cell", "600-cell", "9x12", "14+15"), each(4.0, 11.0, 25.0), 50)
+  order = List.filled_by(surface.shapes.size, face => face)
+  for piece in grow(surface, page, order, pulls[each(0..4)]).pieces {
+    for half, stub in piece.tabs {
+      expect piece.faces.all((_, face) => not face.overlaps(stub))
+      expect piece.tabs.all((other, tab) => other == half or not tab.overlaps(stub))
+    }
+  }
+}

@@ -20,7 +20,7 @@
    that's too big, and a net that can't be made.
 7. A folder never mixes two runs' frames, or holds one run's nets beside another's frames. It has a
    flipbook only if all of that run's frames and nets are there. Files aren't synced to the disk, so
-   this isn't promised after a power cut.
+   after a power cut, all that's promised is that no nets are beside another run's frames.
 8. Without `--big`, no run saves a film of more than 10,000 frames, or whose frames times the solid's
    edges come to more than 10,000,000. No film within both limits is refused for its size.
 9. If the slice is a point or a segment, the shadow's mark is on exactly the corner or edge that's in

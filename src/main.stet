@@ -132,9 +132,12 @@ fn run(options: Options) {
 
 // Prints each new caption and each net's size, and saves the frames and nets if there's a folder.
 fn film(title: Str, solid: Polytope, steps: [Step], nets: Nets, out: Path?) {
-  claim never uses files except [io.make_folders, take_over, io.save]
+  claim never uses files except [io.make_folders, take_over, io.save, io.sync]
   claim if out is none {
-    io.make_folders never called and take_over never called and io.save never called
+    io.make_folders never called
+      and take_over never called
+      and io.save never called
+      and io.sync never called
   }
 
   if out is some(folder) { io.make_folders(folder) }
@@ -173,6 +176,7 @@ fn film(title: Str, solid: Polytope, steps: [Step], nets: Nets, out: Path?) {
 fn save_pages(folder: Path, title: Str, story: Story, models: [Model], radius: Radius) {
   sheets: Path = "{folder}/{printout.file_name}"
   if not models.is_empty() {
+    io.sync(folder)  // Or a power cut could bring the last run's frames back, beside these nets.
     io.save(sheets, printout.page(title, models, radius), durable: false)
   }
 
@@ -186,11 +190,11 @@ fn save_pages(folder: Path, title: Str, story: Story, models: [Model], radius: R
 
 // Waits for any other run to finish with the folder, and clears out the last film. Its files go in
 // the opposite order to the one they're saved in, so that neither page outlasts what it belongs
-// with.
+// with. The nets' removal is synced, so that a power cut can't bring them back beside new frames.
 fn take_over(folder: Path) -> io.Lock {
   lock = io.lock("{folder}/")
   io.remove("{folder}/{flipbook.file_name}", durable: false)
-  io.remove("{folder}/{printout.file_name}", durable: false)
+  io.remove("{folder}/{printout.file_name}")
   frames.remove_all(folder)
   lock
 }

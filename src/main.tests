@@ -337,6 +337,21 @@ test "wherever a run stops, the folder holds one film, with a flipbook only if i
   })
 }
 
+test "even a power cut doesn't leave one run's nets beside another's frames" with scenarios {
+  later = "5-cell --do 'hold 2' {each("", "--net 2")}"
+  with_tool(() => {
+    expect run_command("-o film --do 'hold 3' --net 1").exit_code == 0
+    _ = simulate(() => run_command("-o film {later}"))
+
+    // A file may be left empty or torn, with no title, and then it's no run's.
+    [first, second, third, _, some(nets)] = film_in("film") else return
+    for (own, other) in [("tesseract", "5-cell"), ("5-cell", "tesseract")] {
+      expect not (nets.contains(own)
+        and [first, second, third].any(svg => (svg else "").contains(other)))
+    }
+  })
+}
+
 test "two runs at once don't mix their frames" with scenarios {
   with_tool(() => check_concurrent("--do 'hold 3'", "5-cell --do 'hold 2'"))
 }

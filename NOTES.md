@@ -5,6 +5,8 @@
   apart, with no room for a tab between them. For now a tab may be as little as 0.25 mm deep. A face
   that would lie on even that much counts as an overlap, so it goes in another piece. A larger minimum
   would be easier to glue, but at 1 mm the 600-cell's nets have about three times as many pieces.
+- Should a piece with no edge of 5 mm be marked somehow? The ticket gives such edges no number, so
+  nothing shows where the piece goes. It only happens on slices with very small faces.
 
 ## Rules that must always hold
 1. Every solid slice is closed and in one piece: each edge joins exactly two faces, each face has
@@ -73,3 +75,9 @@
   fold still gets its net, and may measure 0.0.
 - If a cell is level to within a millionth of a degree as a corner touches our space, the 1e-12
   tolerance can leave a face of the slice slightly bent. Its net has the true sides, and is flat.
+- A tab is 5 mm deep, or a third of its edge if that's less. It's trimmed to clear what's around it, and
+  to the shape of the face that it's glued behind. An edge that rounds to 5.0 mm has one.
+- A piece's faces have to fit in 178 by 224 mm, turned by whole degrees. The rest of a sheet is for its
+  heading and for tabs. Two nets never share a sheet.
+- A net's numbers run from 1. They shrink to fit their face, and spill over one that's too thin for
+  1.2 mm type. They're only smaller than that where they would otherwise run together.

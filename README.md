@@ -55,10 +55,32 @@ A film is too big if it has more than 10,000 frames, or if its frames times the 
 more than 10,000,000. Every frame counts, including those that `pass` adds. Such a run is a mistake, and
 touches no file. `--big` saves it anyway, and a dry run has no limit.
 
-A run first removes the folder's flipbook.html and its frame-00001.svg, frame-00002.svg and so on. It
-saves the new flipbook last, so a run that's stopped early leaves none. A second run in the same folder
-waits for the first. The command exits with 2 for a mistake in the command line or the script, and with
-1 if it can't save.
+A run first removes the folder's flipbook.html, its nets.html and its frame-00001.svg, frame-00002.svg
+and so on. It saves the new flipbook last, so a run that's stopped early leaves none. A second run in
+the same folder waits for the first. The command exits with 2 for a mistake in the command line or the
+script, and with 1 if it can't save.
+
+## Paper nets
+`--net 3,5,6` makes a net of the slice in each of those frames, to cut out and fold. `--net all` takes
+the middle frame of each solid in the list of shapes, or the earlier of two. `--radius 40` sets how
+many millimeters the solid's radius stands for, from 10 to 80. It's 50 if it isn't given.
+
+    $ out/shadows tesseract --do 'aim corner; pass over 8' --net 4,5,6 --radius 40
+    ...
+    net      4  tetrahedron: edges 56.6 to 56.6 mm, volume 21.3 ml
+    net      5  truncated tetrahedron: edges 28.3 to 28.3 mm, volume 61.3 ml
+    net      6  octahedron: edges 56.6 to 56.6 mm, volume 85.3 ml
+    saved 11 frames; to watch, open frames/flipbook.html
+    saved 3 nets; to print, open frames/nets.html
+
+Print nets.html from a browser at 100%, on A4 or US Letter, and check a sheet's 50 mm ruler. Cut along
+the heavy lines, and fold along the thin ones with the printed side outside. Then glue each pale tab
+behind the edge that has the same number. A number stands upright on its edge, which tells 6 from 9.
+An edge under 5 mm has no number or tab. A large net comes in pieces, which may be on several sheets.
+
+It's a mistake to ask for a frame that's past the film's end, or whose slice isn't a solid. So is
+saving nets with more than 2,000 faces in all, even with `--big`. A dry run prints the `net` lines,
+and has no limit.
 
 ## How far to trust it
 **Checked on every slice.** It's proved that a solid or flat slice gets past this check only if:
@@ -81,6 +103,9 @@ how the parts are joined, and not at where they are.
 - Without `--big`, nothing is saved or removed until the film has passed the check of its size. A count
   of frames and edges is accepted exactly if it's within both limits. That the check goes by the
   film's true counts is only tested.
+- Nothing is saved or removed until the frames that `--net` asks for have been looked up, and their
+  numbers of faces have passed a check, which accepts exactly those that add up to 2,000 or less. Which
+  frames are found or refused, and that their faces are counted rightly, is only tested.
 
 **Only tested.**
 - The solids' edges, faces and cells, and the turns, travel and aiming.
@@ -97,7 +122,14 @@ how the parts are joined, and not at where they are.
 - The shapes' names, and that the caption which is printed is the one that's drawn.
 - That different counts give different captions, by reading the counts back from the words, for faces
   of 3 to 1002 sides.
-- That only frames and the flipbook are removed, and that a folder never mixes two runs, even if one
-  is killed, the disk fails or both run at once.
+- That only frames, nets and the flipbook are removed, and that a folder never mixes two runs, even if
+  one is killed, the disk fails or both run at once. For nets, that includes a power cut.
+- The nets, and their printed lengths and volumes. Sheets are read back and compared with the slice:
+  each face's shape, color and outer side, each edge's lines, tab and numbers, and that nothing overlaps
+  or leaves its sheet. That covers the six regular solids, two polygons of up to 9 sides in any pose,
+  a few rounder ones, and slices with slivers. On a smaller sample, no two pieces could have been joined.
+  A different unfolding might still have fewer.
+- That nets print one sheet to a page, on A4 and US Letter, and are laid out at true size. test/print.sh
+  tries that in Chromium, and is skipped if there's none.
 - That the flipbook plays every frame in order, and that its controls work. test/flipbook.sh tries that
   in Chromium, and is skipped if there's none.

@@ -1,12 +1,11 @@
 # Notes
 
 ## Open questions
-- How thin may a glue tab be trimmed? On a very round slice, the two halves of an edge can lie a hair
-  apart, with no room for a tab between them. For now a tab may be as little as 0.25 mm deep. A face
-  that would lie on even that much counts as an overlap, so it goes in another piece. A larger minimum
-  would be easier to glue, but at 1 mm the 600-cell's nets have about three times as many pieces.
-- Should a piece with no edge of 5 mm be marked somehow? The ticket gives such edges no number, so
-  nothing shows where the piece goes. It only happens on slices with very small faces.
+- May a caption change between "cube" and "cuboid" while the counts stay the same? The ticket asks for a
+  cube to be called a cube, but SPEC.md and rule 3 let a caption change only with the counts, and the
+  ticket doesn't lift that. So for now an entry in the list of shapes is a "cube" only if the slice is
+  one in all of its frames. A cube that stretches into a box, or a box that settles into a cube, is a
+  "cuboid" throughout, as in `--do 'hold 5; turn xw 30 over 5'`, and so is a net of any of those frames.
 
 ## Rules that must always hold
 1. Every solid slice is closed and in one piece: each edge joins exactly two faces, each face has
@@ -33,16 +32,21 @@
 12. No face or tab overlaps another, or leaves its sheet. A net is only split to keep to that.
 13. No run saves nets with more than 2,000 faces in all, even with `--big`.
 14. The frames and the flipbook are the same with or without `--net`.
+15. Nothing is called a cube that isn't one. A cube is a cuboid whose 12 edges are equal, and whose
+    faces' 12 diagonals are too: the longest is at most one part in a million longer than the shortest.
+16. A frame's slice has the same name wherever that run names it, and in a dry run.
 
 ## Other rules
-- A face's type is its number of sides, so a square and a rhombus are one type, and a cube and a
-  slanted box are both a "cuboid".
+- A face's type is its number of sides, so a square and a rhombus are one type, and a slanted box is
+  a "cuboid".
+- A cube's line is printed, and its frames are saved, only once the counts change or the film ends,
+  since until then it could still turn out to be a "cuboid".
 - Two regular polygons combine into either a duoprism (their product) or a duopyramid (their sum).
 - A face that lies between two cells, exactly in our space, has the color of the one on the +w side. If
   a whole cell lies in our space, its faces take its neighbors' colors, which they keep as the solid
   moves further in.
-- A name comes from the counts alone. So "truncated octahedron" means 6 quadrilaterals and 8
-  hexagons, however they're shaped or arranged. Counts with no well-known name are named by the
+- Every name but "cube" comes from the counts alone. So "truncated octahedron" means 6 quadrilaterals
+  and 8 hexagons, however they're shaped or arranged. Counts with no well-known name are named by the
   number of faces, as in "irregular dodecahedron" up to 20 and "22-faced solid" beyond.
 - The shadow is cast by a light that travels with the solid, on its +w side, so only turns change it.
   It's drawn as an opaque solid, with the edges inside it dashed too. A paler copy of the slice's
@@ -77,6 +81,7 @@
   tolerance can leave a face of the slice slightly bent. Its net has the true sides, and is flat.
 - A tab is 5 mm deep, or a third of its edge if that's less. It's trimmed to clear what's around it, and
   to the shape of the face that it's glued behind. An edge that rounds to 5.0 mm has one.
+- A face that would lie on the first 0.25 mm of a tab counts as an overlap, so it goes in another piece.
 - A piece's faces have to fit in 178 by 224 mm, turned by whole degrees. The rest of a sheet is for its
   heading and for tabs. Two nets never share a sheet.
 - A net's numbers run from 1. They shrink to fit their face, and spill over one that's too thin for

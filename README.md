@@ -76,7 +76,11 @@ many millimeters the solid's radius stands for, from 10 to 80. It's 50 if it isn
 Print nets.html from a browser at 100%, on A4 or US Letter, and check a sheet's 50 mm ruler. Cut along
 the heavy lines, and fold along the thin ones with the printed side outside. Then glue each pale tab
 behind the edge that has the same number. A number stands upright on its edge, which tells 6 from 9.
-An edge under 5 mm has no number or tab. A large net comes in pieces, which may be on several sheets.
+A large net comes in pieces, which may be on several sheets.
+
+On a very round slice, a tab may be as thin as 0.25 mm, since wider ones would take many more pieces.
+Where a tab is too thin to glue, use tape. An edge under 5 mm has no number or tab, so a piece with no
+edge of 5 mm is unmarked, and nothing shows where it goes.
 
 It's a mistake to ask for a frame that's past the film's end, or whose slice isn't a solid. So is
 saving nets with more than 2,000 faces in all, even with `--big`. A dry run prints the `net` lines,

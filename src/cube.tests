@@ -89,3 +89,10 @@ test "a tesseract that's tilted by a hair still gives a cube" {
   pose = Pose().turned(each(Plane.xw, Plane.yw, Plane.zw), degrees)
   expect is_cube(slice.cut(Solid.regular(:tesseract).build(), pose)) == expected
 }
+
+test "the 24-cell's cube is one however small it is" {
+  depth = each(0.5, 1e-3, 1e-6, 1e-9, 1e-10, 1e-11, 3e-12, 1.1e-12)
+  solid = Solid.regular(:twenty_four_cell).build()
+  pose = Pose().aimed(solid, :corner).turned(:xy, each(0, 17)).turned(:yz, each(0, 29))
+  expect is_cube(slice.cut(solid, pose.moved_to((1 - depth) * each(-1.0, 1.0))))
+}

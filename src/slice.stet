@@ -17,6 +17,9 @@ const clearance: F64 = 1e4
 // A doubtful cut is moved by at most this much, which is far less than a pixel.
 const max_nudge: F64 = 1e-7
 
+// A cut within this fraction of an edge's upper end is measured from that end.
+const near_end: F64 = 1e-6
+
 // A polygon is kept as a shell with two faces, its front and its back.
 pub type Slice = nothing | point(Vec3) | segment(Vec3, Vec3) | polygon(Shell) | solid(Shell)
 
@@ -35,7 +38,10 @@ pub fn cut(solid: Polytope, pose: Pose) -> Slice {
   faces = cutter.stitch(solid, is_flipped)
   corners = cutter.crossings.keys().map(((from, to)) => {
     if from == to { return placed[from].xyz() }
-    placed[from].mix(placed[to], heights[from] / (heights[from] - heights[to])).xyz()
+
+    // Measured from an edge's far end, a tiny slice would lose its shape to rounding error.
+    (start, end) = if heights[to] < -heights[from] * near_end { (to, from) } else { (from, to) }
+    placed[start].mix(placed[end], heights[start] / (heights[start] - heights[end])).xyz()
   })
 
   match corners {

@@ -1,5 +1,6 @@
 // Counts a slice's parts, and names its shape. The name comes from the counts alone, so that the
-// caption can't change while a slice only grows, shrinks or leans.
+// caption can't change while a slice only grows, shrinks or leans. Counts can't tell a cube from
+// other cuboids, so the caller says which it is.
 import ./shell { Shell }
 import ./slice { Slice }
 
@@ -31,8 +32,9 @@ fn of_solid(shell: Shell) -> Census {
   Census { corners: shell.corners.size, edges: shell.edges.size, face_sides: face_sides.sorted() }
 }
 
-// Two solid slices with as many corners, edges and faces of each type have the same caption.
-pub proof fn caption_follows_the_counts(a: Shell, b: Shell) {
+// Two solid slices with as many corners, edges and faces of each type have the same caption,
+// unless just one of them is called a cube.
+pub proof fn caption_follows_the_counts(a: Shell, b: Shell, is_cube: Bool) {
   require a.corners.size == b.corners.size and a.edges.size == b.edges.size
   require every sides: Int {
     a.faces.count(face => face.corners.size == sides)
@@ -40,7 +42,7 @@ pub proof fn caption_follows_the_counts(a: Shell, b: Shell) {
   }
 
   claim of(:solid(a)) == of(:solid(b))
-  claim of(:solid(a)).caption() == of(:solid(b)).caption()
+  claim of(:solid(a)).caption(is_cube) == of(:solid(b)).caption(is_cube)
 }
 
 pub fn Census.is_solid(self) -> Bool { @face_sides.size > 1 }
@@ -59,9 +61,9 @@ pub fn Census.face_list(self) -> Text {
   labels.join(", ")
 }
 
-pub fn Census.caption(self) -> Text {
+pub fn Census.caption(self, is_cube: Bool = false) -> Text {
   if @corners == 0 { return @name() }
-  "{@name()}: {@totals()}" + if @is_solid() { " ({@face_list()})" } else { "" }
+  "{@name(is_cube)}: {@totals()}" + if @is_solid() { " ({@face_list()})" } else { "" }
 }
 
 pub fn Census.totals(self) -> Text {
@@ -70,21 +72,21 @@ pub fn Census.totals(self) -> Text {
   "{corners}, {edges}, {@face_sides.size.with_noun("face", "faces")}"
 }
 
-pub fn Census.name(self) -> Text {
+pub fn Census.name(self, is_cube: Bool = false) -> Text {
   match @face_sides {
     [] => ["nothing", "point", "line segment"][@corners]
     [sides] => "flat {polygon_name(sides)}"
-    else => solid_name(@face_types())
+    else => solid_name(@face_types(), is_cube)
   }
 }
 
-fn solid_name(face_types: [(Int, Int)]) -> Text {
+fn solid_name(face_types: [(Int, Int)], is_cube: Bool) -> Text {
   match face_types {
     [(4, 3)] => "tetrahedron"
     [(6, 3)] => "triangular bipyramid"
     [(8, 3)] => "octahedron"
     [(20, 3)] => "icosahedron"
-    [(6, 4)] => "cuboid"
+    [(6, 4)] => if is_cube { "cube" } else { "cuboid" }
     [(12, 4)] => "rhombic dodecahedron"
     [(12, 5)] => "pentagonal dodecahedron"
     [(2, 3), (3, 4)] => "triangular prism"

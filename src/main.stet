@@ -4,13 +4,16 @@ import io
 import system
 import ./budget { TooBig, TooManyFaces }
 import ./census
+import ./cube
 import ./flipbook
 import ./frames
 import ./measure { Radius }
 import ./picture { Frame }
 import ./polytope { Polytope }
+import ./pose { Pose }
 import ./printout { Model }
 import ./script { Step }
+import ./shell { Shell }
 import ./slice
 import ./solids { Solid }
 import ./story { Story }
@@ -144,32 +147,68 @@ fn film(title: Str, solid: Polytope, steps: [Step], nets: Nets, out: Path?) {
   Console.print("{title}: {solid.summary()}")
   _lock: io.Lock? = if out is some(folder) { take_over(folder) } else { none }
 
-  var story = Story(), net_lines = List<Text>(), models = List<Model>()
+  var story = Story(), printed: Size = 0, waiting = Map<Int, Pose>(), shells = Map<Int, Shell>()
+  var sizes = Map<Int, Text>()
   timeline.play(solid, steps, pose => {
-    cut = slice.cut(solid, pose)
-    is_new_shape = story.add_frame(census.of(cut))
-    (number, counts) = (story.frame_count, story.current().census)
-    if is_new_shape {
-      Console.print("frame {"{number}".pad_start(4)}  {counts.caption()}")
-    }
+    invariant every _, held in waiting { cube.is_cube(slice.cut(solid, held)) }
 
+    cut = slice.cut(solid, pose)
+    story.add_frame(cut)
+    (number, chapter) = (story.frame_count, story.current())
     if nets.faces_by_frame.has(number) {
       :solid(shell) = cut else panic("only a solid slice is chosen for a net")
-      size = measure.summary(shell, nets.radius)
-      net_lines.push("net   {"{number}".pad_start(4)}  {counts.name()}: {size}")
-      if out is not none {
-        models.push(Model { frame: number, name: counts.name(), shell })
-      }
+      sizes[number] = measure.summary(shell, nets.radius)
+      if out is not none { shells[number] = shell }
     }
 
+    // A cube may yet stretch, and then all of its chapter is a cuboid. So it waits for its name.
+    if chapter.is_cube {
+      if out is not none { waiting[number] = pose }
+      return
+    }
+
+    print_chapters(story, edit printed)
     if out is some(folder) {
-      frame = Frame { title, number, pose, slice: cut, census: counts }
+      save_waiting(folder, title, solid, story, waiting)
+      waiting.clear()
+      frame = Frame { title, number, pose, slice: cut, census: chapter.census, is_cube: false }
       frames.save(folder, number, picture.draw(solid, frame))
     }
   })
 
-  for line in net_lines { Console.print(line) }
-  if out is some(folder) { save_pages(folder, title, story, models, nets.radius) }
+  print_chapters(story, edit printed)
+  if out is some(folder) { save_waiting(folder, title, solid, story, waiting) }
+  for number, size in sizes {
+    Console.print("net   {"{number}".pad_start(4)}  {story.chapter_of(number).name()}: {size}")
+  }
+
+  if out is some(folder) {
+    models =
+      shells.map((frame, shell) => Model { frame, name: story.chapter_of(frame).name(), shell })
+    save_pages(folder, title, story, models, nets.radius)
+  }
+}
+
+// Prints the chapters that haven't been printed yet.
+fn print_chapters(story: Story, edit printed: Size) {
+  for chapter in story.chapters[printed..] {
+    Console.print("frame {"{chapter.first_frame}".pad_start(4)}  {chapter.caption()}")
+  }
+
+  printed = story.chapters.size
+}
+
+// Saves frames whose name is now settled. They're cut again, since a pose takes less memory to
+// keep.
+fn save_waiting(folder: Path, title: Str, solid: Polytope, story: Story, waiting: Map<Int, Pose>) {
+  proved require every _, pose in waiting { cube.is_cube(slice.cut(solid, pose)) }
+
+  for number, pose in waiting {
+    cut = slice.cut(solid, pose)
+    is_cube = story.chapter_of(number).is_cube
+    frame = Frame { title, number, pose, slice: cut, census: census.of(cut), is_cube }
+    frames.save(folder, number, picture.draw(solid, frame))
+  }
 }
 
 // The flipbook is saved last, so it's only there once all of the frames and nets are.

@@ -260,6 +260,7 @@ test "each saved frame is the drawing of the script's pose for it" with scenario
       pose,
       slice: cut,
       census: census.of(cut),
+      is_cube: false,
     }
 
     drawings.push(picture.draw(solid, frame))
@@ -278,7 +279,7 @@ test "a shorter run removes the longer one's last frames, and nothing else" with
     expect run_command("-o film -s pass.txt").exit_code == 0
     write_file("film/frame-9.svg", "mine")
     expect run_command("-o film --do 'hold 2'").exit_code == 0
-    expect read_file("film/frame-00002.svg") is some(svg) and svg.contains(">cuboid<")
+    expect read_file("film/frame-00002.svg") is some(svg) and svg.contains(">cube<")
     expect read_file("film/frame-00003.svg") is none
     expect read_file("film/frame-9.svg") == "mine"
   })
@@ -405,14 +406,11 @@ test "each listed frame's net is measured once, in rising order" with scenarios 
 
 test "a net's line gives its size at any radius, and lines up with the list" with scenarios {
   (arguments, line) = each(
-    ("--do 'hold 1' --net 1", "net      1  cuboid: edges 50.0 to 50.0 mm, volume 125.0 ml"),
-    ("--do '' --net 01 --radius 10", "net      1  cuboid: edges 10.0 to 10.0 mm, volume 1.0 ml"),
-    ("--do '' --net 1 --radius 80", "net      1  cuboid: edges 80.0 to 80.0 mm, volume 512.0 ml"),
+    ("--do 'hold 1' --net 1", "net      1  cube: edges 50.0 to 50.0 mm, volume 125.0 ml"),
+    ("--do '' --net 01 --radius 10", "net      1  cube: edges 10.0 to 10.0 mm, volume 1.0 ml"),
+    ("--do '' --net 1 --radius 80", "net      1  cube: edges 80.0 to 80.0 mm, volume 512.0 ml"),
     ("--do 'turn xw 45' --net 1", "net      1  cuboid: edges 50.0 to 70.7 mm, volume 176.8 ml"),
-    (
-      "--do 'hold 10000' --net 10000",
-      "net   10000  cuboid: edges 50.0 to 50.0 mm, volume 125.0 ml",
-    ),
+    ("--do 'hold 10000' --net 10000", "net   10000  cube: edges 50.0 to 50.0 mm, volume 125.0 ml"),
     (
       "--do 'aim corner; travel to 0.99999999999' --net 1",
       "net      1  tetrahedron: edges 0.0 to 0.0 mm, volume 0.0 ml",
@@ -532,8 +530,8 @@ test "nets are saved beside the frames, and counted in a last line" with scenari
   with_tool(() => {
     expect run_command("tesseract --do 'hold 1' --net 1").stdout == """
       tesseract: 16 corners, 32 edges, 24 faces, 8 cells
-      frame    1  cuboid: 8 corners, 12 edges, 6 faces (6 quadrilaterals)
-      net      1  cuboid: edges 50.0 to 50.0 mm, volume 125.0 ml
+      frame    1  cube: 8 corners, 12 edges, 6 faces (6 quadrilaterals)
+      net      1  cube: edges 50.0 to 50.0 mm, volume 125.0 ml
       saved 1 frame; to watch, open frames/flipbook.html
       saved 1 net; to print, open frames/nets.html
 

@@ -9,7 +9,14 @@ import ./svg { Element, Point }
 
 fn drawn(solid: Polytope, pose: Pose) -> Text {
   cut = slice.cut(solid, pose)
-  draw(solid, Frame { title: "a solid", number: 1, pose, slice: cut, census: census.of(cut) })
+  draw(solid, Frame {
+    title: "a solid",
+    number: 1,
+    pose,
+    slice: cut,
+    census: census.of(cut),
+    is_cube: cube.is_cube(cut),
+  })
 }
 
 fn between(text: Str, start: Str, end: Str) -> Str {
@@ -35,7 +42,7 @@ test "hidden edges are dashed, and the faces are counted" {
   svg = drawn(Solid.regular(:tesseract).build(), Pose())
   expect line_counts(between(svg, "id=\"shadow\"", "id=\"slice\"")) == (23, 9)
   expect line_counts(between(svg, "id=\"slice\"", "</g>")) == (3, 9)
-  expect svg.contains(">cuboid<") and svg.contains(">6 quadrilaterals<")
+  expect svg.contains(">cube<") and svg.contains(">6 quadrilaterals<")
   expect svg.contains(">8 corners − 12 edges + 6 faces = 2<")
 }
 

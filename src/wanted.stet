@@ -43,7 +43,7 @@ pub fn find(request: Request, solid: Polytope, steps: [Step]) -> Map<Int, Size> 
 // Takes one frame for each solid in the list of shapes.
 fn find_all(solid: Polytope, steps: [Step]) -> Map<Int, Size> {
   var story = Story()
-  timeline.play(solid, steps, pose => { _ = story.add_frame(census.of(slice.cut(solid, pose))) })
+  timeline.play(solid, steps, pose => story.add_frame(slice.cut(solid, pose)))
 
   var found = Map<Int, Size>()
   for at, chapter in story.chapters {

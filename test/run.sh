@@ -51,6 +51,14 @@ expect_exit 0 "$PROGRAM" 5-cell --do 'hold 10000; travel to 2' --big
 expect_text out 'saved 10,001 frames'
 expect_text frames/frame-10001.svg '>nothing<'
 
+# The longest film of cubes has to wait for its last frame, to know what they're called.
+expect_exit 0 "$PROGRAM" --do 'hold 10000'
+expect_text frames/frame-00001.svg '>cube<'
+expect_text frames/frame-10000.svg '>cube<'
+expect_exit 0 "$PROGRAM" --do 'hold 9999; turn xw 1'
+expect_text frames/frame-00001.svg '>cuboid<'
+expect_text frames/frame-10000.svg '>cuboid<'
+
 # The most faces that can be saved, as one net and as the most nets, and the faces with most sides.
 expect_faces() { test "$(grep -o "class='face'" frames/nets.html | wc -l)" -eq "$1"; }
 expect_exit 0 "$PROGRAM" 1000+4 --do 'hold 1' --net 1 --radius 80

@@ -27,6 +27,12 @@ Names go by counts. One that ends in "hedron" and only gives the number of faces
 "irregular", so the 12 triangles of `6+4` are an "irregular dodecahedron". But any 8 triangles are an
 "octahedron" and any 20 an "icosahedron", even the slice of `10+4`, which is a bipyramid.
 
+Only a "cube" is measured. It's a "cuboid" whose 12 edges are equal, and whose faces' 12 diagonals are
+too, to one part in a million. `tesseract --do pass` shows one. A caption only changes with the counts,
+so a cube that stretches into a box, or a box that settles into a cube, is a "cuboid" all the way
+through, and in its nets. To show both names, put a frame with other counts between them, as
+`travel to 2 over 1` does.
+
 ## Solids
 Pick `5-cell`, `tesseract`, `16-cell`, `24-cell`, `120-cell` or `600-cell`. Or combine two regular
 polygons of 3 to 1000 sides: `3x5` is the duoprism of a triangle and a pentagon, and `3+5` is their
@@ -97,11 +103,15 @@ A slice that failed would stop the program. That none does fail is only tested. 
 how the parts are joined, and not at where they are.
 
 **Proved.**
-- Two solid slices with as many corners, edges and faces of each type get the same caption.
+- Two solid slices with as many corners, edges and faces of each type get the same caption, unless just
+  one of them is called a cube.
 - A new entry begins in the list of shapes exactly when a frame's counts differ from the last frame's.
   Printing that list, and showing it in the flipbook, are only tested.
 - The code that draws a frame is given the slice that was cut for that pose, and that slice's counts.
   Cutting and drawing are only tested.
+- An entry in the list of shapes is marked as a cube exactly if all of its frames measure as cubes, and
+  the code that draws a frame is only told to call it a cube if that frame's own slice does. The
+  measuring is only tested, and so is the name that's then shown.
 - Nothing is saved or removed until the solid's name and the whole script have been accepted, or at
   all in a dry run. Which names and scripts are accepted is only tested.
 - Without `--big`, nothing is saved or removed until the film has passed the check of its size. A count
@@ -124,6 +134,9 @@ how the parts are joined, and not at where they are.
   too fine for rays, so what's hidden is worked out from the walls that each part lies in. The tests go
   up to a triangle with a polygon of 300 sides.
 - The shapes' names, and that the caption which is printed is the one that's drawn.
+- Which slices measure as cubes, on both sides of the one part in a million, and from the smallest to
+  the largest. Also that a frame has one name in the list, its picture, the flipbook and its net, and in
+  a dry run.
 - That different counts give different captions, by reading the counts back from the words, for faces
   of 3 to 1002 sides.
 - That only frames, nets and the flipbook are removed, and that a folder never mixes two runs, even if

@@ -102,24 +102,26 @@ and has no limit.
 A slice that failed would stop the program. That none does fail is only tested. The check looks at
 how the parts are joined, and not at where they are.
 
-**Proved.**
-- Two solid slices with as many corners, edges and faces of each type get the same caption, unless just
-  one of them is called a cube.
+**Proved, about captions.**
+- Two solid slices with as many corners, edges and faces of each type get the same caption, apart from
+  the choice between "cube" and "cuboid".
 - A new entry begins in the list of shapes exactly when a frame's counts differ from the last frame's.
-  Printing that list, and showing it in the flipbook, are only tested.
-- The code that draws a frame is given the slice that was cut for that pose, and that slice's counts.
-  Cutting and drawing are only tested.
-- An entry in the list of shapes is marked as a cube exactly if all of its frames measure as cubes, and
-  the code that draws a frame is only told to call it a cube if that frame's own slice does. The
-  measuring is only tested, and so is the name that's then shown.
-- Nothing is saved or removed until the solid's name and the whole script have been accepted, or at
-  all in a dry run. Which names and scripts are accepted is only tested.
-- Without `--big`, nothing is saved or removed until the film has passed the check of its size. A count
-  of frames and edges is accepted exactly if it's within both limits. That the check goes by the
-  film's true counts is only tested.
-- Nothing is saved or removed until the frames that `--net` asks for have been looked up, and their
-  numbers of faces have passed a check, which accepts exactly those that add up to 2,000 or less. Which
-  frames are found or refused, and that their faces are counted rightly, is only tested.
+- An entry counts as a cube exactly if all of its frames measure as cubes.
+- A frame is drawn from its own pose's slice and that slice's counts, and as a cube only if that slice
+  measures as one.
+
+These proofs stop at what's handed over to be printed or drawn. Cutting a slice, measuring a cube, the
+words and pictures that come out, and saving every frame under its own number are only tested.
+
+**Proved, about your files.** A dry run saves and removes nothing. Any other run saves and removes
+nothing until:
+- The solid's name and the script have been accepted.
+- The film's size has been checked, unless you give `--big`.
+- The frames that `--net` asks for have been looked up, and their faces come to 2,000 or fewer.
+
+It's only tested that the right names, scripts and frames are accepted, that the nets' faces are
+counted rightly, and that a film is refused exactly when it's too big. Of that last rule, just the
+comparison with the two limits is proved.
 
 **Only tested.**
 - The solids' edges, faces and cells, and the turns, travel and aiming.

@@ -35,3 +35,35 @@ These are as README.md and NOTES.md describe them, but could mislead the club.
 
 You've already accepted these two, which are still so: `1000+1000 -n --do 'hold 1'` takes 107 s, and
 `120-cell --do 'aim corner; pass' --net all` has a tab only 0.32 mm deep, in frame 48's net.
+
+## 2027-01-07, second review, at 3e3e36b
+**No bug found.** This one looked where the first didn't. Its two questions still stand.
+
+### What was tried
+All of it was with the built program, against a checker written for this review. That took the camera,
+the light and the solids' starting positions from the code, and worked out the rest for itself.
+- **Pictures.** About 42,000 frames of the six regular solids and of 15 pairs of polygons, most with a
+  corner exactly in our space. Every edge's place and dashes agreed with rays cast at the slice and the
+  shadow. So did the faces, the red marks, the gauge and the strip, and each cell kept a color of its own.
+  The same went for 150 frames in the middle of joined turns and travel, up to `50x50` and `3x300`.
+- **Handedness.** About 25,000 of those frames' nets. Each face had its cell's color and the right
+  neighbors in the right order, by fold or by number, so none was a mirror image. One net had a face too
+  thin (0.0015 mm) for the checker to read.
+- **Splitting.** 484 nets of up to 7 faces. For the 148 that came in pieces, every unfolding was tried,
+  and none would have fitted one sheet with 3 mm to spare.
+- **Passes and aims.** 3,000 passes listed every shape on the way, in order, by its totals of corners,
+  edges and faces. All four aims led with the right kind of part on 726 solids, with up to 1000 sides.
+- **Saving.** Runs stopped by INT, TERM and HUP, a write that fails in a frame or in nets.html, and one
+  film's folder inside another's. None left half a file or a stray flipbook, or harmed the inner film.
+- Odd spellings of options and numbers, and a `pass` that ends on frame 10,000 and on 10,001.
+
+### For the owner to decide
+1. **A number that spills over a thin face can be cut off, or hidden.** NOTES.md allows the spill, but
+   the number may then be no use in gluing. With `37+27 --do 'turn xw 3' --net 1`, one 87 on sheet 2 is
+   outside the heavy line, on the scrap. With
+   `29x117 --do 'turn yw 55; turn xw 5; turn zw 3; travel to 0.1' --net 1`, one 1 on sheet 1 is lost under
+   the heavy lines. It's rare: 11 of 3,625 nets had a number whose middle was off its piece, and ten of
+   those had a polygon of 20 sides or more. Should such a number go on its tab?
+2. **The flipbook clips frame numbers of four digits in a narrow window.** After
+   `5-cell --do 'aim cell; pass over 9990'`, in a window 1,100 pixels wide, the first digit of 9992 in
+   the list is partly off the left edge. The printed list is whole.

@@ -1,6 +1,6 @@
 #!/bin/sh
-# Lays out a flipbook's list of shapes in Chromium, and checks that its frame numbers are whole. The
-# flipbook is from the built program, $PROGRAM. It runs in an empty folder.
+# Lays out flipbooks from the built program, $PROGRAM, in Chromium, and checks that the list of shapes
+# shows each frame number whole. It runs in an empty folder. Any arguments are the passes' lengths.
 set -eu
 
 if ! command -v chromium > /dev/null; then
@@ -8,7 +8,9 @@ if ! command -v chromium > /dev/null; then
   exit 0
 fi
 
-"$PROGRAM" 5-cell --do 'aim cell; pass over 9990' --out film > /dev/null
+# A pass has three frames more than its length, so these end on numbers of one to five digits.
+[ $# -gt 0 ] || set -- 6 96 996 9990 10000
+widths='320 480 768 1100 1200 1250 1920'
 
 # Chromium's own window can't be narrow, so a frame stands in for it. An entry's number hangs to the
 # left of the entry.
@@ -18,7 +20,7 @@ cat > viewer.html <<'END'
   onload = () => {
     const frame = document.querySelector("iframe");
     const entries = [...frame.contentDocument.querySelectorAll("li")];
-    const notes = [1100].map(width => {
+    const notes = location.hash.slice(1).split(",").map(width => {
       frame.width = width;
       const whole = entries.filter(entry => {
         const left = entry.getBoundingClientRect().left;
@@ -32,10 +34,16 @@ cat > viewer.html <<'END'
 </script>
 END
 
-# The page is this test's own, and Chromium's sandbox can't start as root or in most containers.
-timeout 90 chromium --headless --no-sandbox --disable-gpu --user-data-dir="$PWD/profile" \
-  --allow-file-access-from-files --dump-dom "file://$PWD/viewer.html" > page 2> log ||
-  { cat log; exit 1; }
+for length in "$@"; do
+  "$PROGRAM" 5-cell --do "aim cell; pass over $length" --big --out film > /dev/null
 
-sed -n 's/^note: //p' page > got
-echo '1100 shows 1 2 9992 9993' | diff - got
+  # The page is this test's own, and Chromium's sandbox can't start as root or in most containers.
+  timeout 90 chromium --headless --no-sandbox --disable-gpu --user-data-dir="$PWD/profile" \
+    --allow-file-access-from-files --dump-dom "file://$PWD/viewer.html#$(echo $widths | tr ' ' ,)" \
+    > page 2> log || { cat log; exit 1; }
+
+  sed -n 's/^note: //p' page >> got
+  printf "%s shows 1 2 $((length + 2)) $((length + 3))\n" $widths >> expected
+done
+
+diff expected got

@@ -35,6 +35,7 @@
 15. Nothing is called a cube that isn't one. A cube is a cuboid whose 12 edges are equal, and whose
     faces' 12 diagonals are too: the longest is at most one part in a million longer than the shortest.
 16. A frame's slice has the same name wherever that run names it, and in a dry run.
+17. The flipbook's list shows every digit of each frame number, in any window from 320 pixels wide.
 
 ## Other rules
 - A face's type is its number of sides, so a square and a rhombus are one type, and a slanted box is

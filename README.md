@@ -152,3 +152,5 @@ comparison with the two limits is proved.
   tries that in Chromium, and is skipped if there's none.
 - That the flipbook plays every frame in order, and that its controls work. test/flipbook.sh tries that
   in Chromium, and is skipped if there's none.
+- That the flipbook's list shows each frame number whole, in windows from 320 pixels wide. test/list.sh
+  tries up to five digits in the same way, and slow/longest.sh six.

@@ -23,6 +23,9 @@ pub fn page(title: Str, story: Story) -> Text {
     links.push("<a href='./{frames.file_name(number)}'></a>\n")
   }
 
+  // An entry's number hangs in the list's padding, with a dot and a space after it.
+  indent = "{story.frame_count}".size + 2
+
   html: Html = """
     <!doctype html>
     <html lang="en">
@@ -31,7 +34,7 @@ pub fn page(title: Str, story: Story) -> Text {
     <title>{title}</title>
     <img id="picture" alt="The solid's shadow beside its slice">
     <nav><button id="play">Pause</button><input id="frame" type="range" aria-label="Frame" min="1" max="{story.frame_count}"></nav>
-    <ol>{chapters}</ol>
+    <ol style="padding-left: max(40px, {indent}ch)">{chapters}</ol>
     <div id="files" hidden>{links}</div>
     {player}
     </html>

@@ -63,8 +63,12 @@ touches no file. `--big` saves it anyway, and a dry run has no limit.
 
 A run first removes the folder's flipbook.html, its nets.html and its frame-00001.svg, frame-00002.svg
 and so on. It saves the new flipbook last, so a run that's stopped early leaves none. A second run in
-the same folder waits for the first. The command exits with 2 for a mistake in the command line or the
-script, and with 1 if it can't save.
+the same folder waits for the first.
+
+The command exits with 2 for a mistake in the command line or the script, and with 1 if it can't save.
+If standard output is closed or its disk is full, it says so and exits with 101. Only the printed lines
+are lost: the folder holds all of the new frames, any nets and the flipbook. But if a pipe's reader has
+gone, as with `| head`, the run stops early and quietly, with 141.
 
 ## Paper nets
 `--net 3,5,6` makes a net of the slice in each of those frames, to cut out and fold. `--net all` takes

@@ -38,6 +38,15 @@ expect_exit 2 "$PROGRAM" --do 'turn xq 5' --out never
 expect_text err 'a plane is one of'
 test ! -e never
 
+# If the printed lines are lost, everything is still saved.
+expect_exit 0 "$PROGRAM" --net all --out heard
+for redirection in '>&-' '> /dev/full'; do
+  expect_exit 101 sh -c "\"\$0\" --net all --out unheard $redirection" "$PROGRAM"
+  expect_text err 'standard output'
+  diff -r heard unheard
+  rm -r unheard
+done
+
 # A film that's too big makes no folder, however long it is.
 expect_exit 2 "$PROGRAM" --do 'hold 1000000000000' --out never
 expect_text err '--big'

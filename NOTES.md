@@ -1,11 +1,7 @@
 # Notes
 
 ## Open questions
-- May a caption change between "cube" and "cuboid" while the counts stay the same? The ticket asks for a
-  cube to be called a cube, but SPEC.md and rule 3 let a caption change only with the counts, and the
-  ticket doesn't lift that. So for now an entry in the list of shapes is a "cube" only if the slice is
-  one in all of its frames. A cube that stretches into a box, or a box that settles into a cube, is a
-  "cuboid" throughout, as in `--do 'hold 5; turn xw 30 over 5'`, and so is a net of any of those frames.
+None.
 
 ## Rules that must always hold
 1. Every solid slice is closed and in one piece: each edge joins exactly two faces, each face has

@@ -25,7 +25,8 @@ The command also prints each new shape:
 
 Names go by counts. One that ends in "hedron" and only gives the number of faces begins with
 "irregular", so the 12 triangles of `6+4` are an "irregular dodecahedron". But any 8 triangles are an
-"octahedron" and any 20 an "icosahedron", even the slice of `10+4`, which is a bipyramid.
+"octahedron" and any 20 an "icosahedron", even the slice of `10+4`, which is a bipyramid. A "cuboid" is
+any solid of 6 quadrilaterals, even one that tapers.
 
 Only a "cube" is measured. It's a "cuboid" whose 12 edges are equal, and whose faces' 12 diagonals are
 too, to one part in a million. `tesseract --do pass` shows one. A caption only changes with the counts,

@@ -691,6 +691,29 @@ test "a duoprism can give a cube too" with scenarios {
   })
 }
 
+test "a net has its frame's name, even if that calls a perfect cube a cuboid" with scenarios {
+  with_tool(() => {
+    expect printed_by("tesseract --do 'hold 1; turn xw 30 over 3' -n --net 1,4") == """
+      tesseract: 16 corners, 32 edges, 24 faces, 8 cells
+      frame    1  cuboid: 8 corners, 12 edges, 6 faces (6 quadrilaterals)
+      net      1  cuboid: edges 50.0 to 50.0 mm, volume 125.0 ml
+      net      4  cuboid: edges 50.0 to 57.7 mm, volume 144.3 ml
+
+      """
+  })
+}
+
+test "six quadrilaterals are a cuboid, even if they taper" with scenarios {
+  with_tool(() => {
+    expect printed_by("24-cell --do 'turn xw 45; turn xw 20; travel to -0.8' -n --net 1") == """
+      24-cell: 24 corners, 96 edges, 96 faces, 24 cells
+      frame    1  cuboid: 8 corners, 12 edges, 6 faces (6 quadrilaterals)
+      net      1  cuboid: edges 10.9 to 23.4 mm, volume 5.6 ml
+
+      """
+  })
+}
+
 test "a slice that's a cube for only some of its frames is a cuboid in them all" with scenarios {
   source = each(
     "hold 2; turn xw 30 over 2",

@@ -137,6 +137,19 @@ fn Patch.is_entered_by(self, line: Line) -> Bool {
   enters < leaves
 }
 
+fn distance(spot: Spot, line: Line) -> F64 {
+  along = line.1 - line.0
+  part = if length(line) == 0 { 0 } else { (spot - line.0).dot(along) / along.length_squared() }
+  (spot - line.0.mix(line.1, part.clamp(0, 1))).length()
+}
+
+// Returns true if some of `line` is in the patch, or less than `reach` from it.
+pub fn Patch.is_within(self, reach: F64, line: Line) -> Bool {
+  @is_entered_by(line) or @sides().any(side => {
+    [distance(side.0, line), distance(line.0, side), distance(line.1, side)].any(gap => gap < reach)
+  })
+}
+
 // No side or diagonal of one patch may pass through another.
 pub fn expect_apart(all: [Patch]) {
   boxes = all.map(patch => {

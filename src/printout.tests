@@ -2,9 +2,11 @@
 import ./paper { Line, Patch, Sheet, blur }
 import ./polytope { Polytope }
 import ./pose { Part, Plane, Pose }
+import ./script
 import ./slice
 import ./solids { Regular, Solid }
 import ./space { Vec3 }
+import ./timeline
 
 fn sheets_of(shell: Shell, radius: Radius) -> List<Sheet> {
   paper.sheets(page("3x5 duoprism", [Model { frame: 12, name: "a shape", shell }], radius))
@@ -262,4 +264,27 @@ test "numbers keep apart where many thin faces meet" {
   set_time_limit(120s)
   shell = middle_slice(Solid.duopyramid(60, 60).build(), Pose().turned(:xw, 20).turned(:yw, 33))
   expect_tidy_sheets(sheets_of(shell, 80))
+}
+
+fn scripted_slice(name: Str, source: Str) -> Shell {
+  solid = (solids.parse(name) else panic("it's known")).build()
+  var last = Pose()
+  timeline.play(solid, script.parse(source), pose => { last = pose })
+  middle_slice(solid, last)
+}
+
+test "no heavy line runs through a number on a thin face" {
+  set_time_limit(120s)
+  (name, source) = each(
+    ("37+27", "turn xw 3"),
+    ("29x117", "turn yw 55; turn xw 5; turn zw 3; travel to 0.1"),
+    ("8+9", "turn xw 45; turn yw 10; turn zw 3"),
+    ("120-cell", "turn xw 5; turn yw 5; turn zw 3; travel to -0.3"),
+  )
+
+  for sheet in sheets_of(scripted_slice(name, source), 50) {
+    crossed =
+      sheet.numbers.filter(number => sheet.heavy.any(line => number.box.is_within(0.225, line)))
+    expect crossed.map(number => number.text) == []
+  }
 }

@@ -11,8 +11,9 @@ pub const blur: F64 = 3e-4
 
 pub data Patch { element: Element, corners: List<Spot> }
 
-// `box` is around the digits, and its first side is their baseline.
-pub data Number { text: Text, box: Patch }
+// `box` is around the digits, and its first side is their baseline. A pointer's lines run from the
+// number, and a backing is painted just before it.
+pub data Number { text: Text, box: Patch, pointer: List<Line> = [], backing: Patch? = none }
 
 pub data Sheet {
   root: Element,
@@ -28,7 +29,10 @@ pub data Sheet {
 pub fn sheets(page: Str) -> List<Sheet> {
   page.split_text("<svg ").list()[1..].map(rest => {
     elements = svg.elements("<svg {rest.cut_text("</svg>").0}</svg>")
-    expect elements.all(element => element.get("stroke-dasharray") is none)
+    for element in elements {
+      expect (element.get("stroke-dasharray") is not none) == (element.get("class") == "pointer")
+    }
+
     (ruler, paths) =
       (of_class(elements, "ruler"), elements.filter(e => e.get("data-piece") is not none))
     strokes = paths.filter(element => element.name == "path")
@@ -38,7 +42,7 @@ pub fn sheets(page: Str) -> List<Sheet> {
       ruler: lines(ruler),
       faces: patches(elements, "face"),
       tabs: patches(elements, "tab"),
-      numbers: of_class(elements, "number").filter(e => e.name == "text").map(text => number(text)),
+      numbers: numbers(elements),
       thin: lines(strokes.filter(path => path.number("stroke-width") < 0.2)),
       heavy: lines(strokes.filter(path => path.number("stroke-width") > 0.4)),
     }
@@ -54,6 +58,37 @@ fn patches(elements: [Element], class: Str) -> List<Patch> {
     points = element.get("points") else panic("a polygon has points")
     Patch { element, corners: points.words().map(word => spot(word)) }
   })
+}
+
+const blue = "#0033cc"
+
+// The blue numbers have the pointers, in the same order.
+fn numbers(elements: [Element]) -> List<Number> {
+  var found = List<Number>(), pointers = Deque<List<Line>>(), backing: Patch? = none
+  for at, element in elements {
+    class = element.get("class")
+    if class == "pointer" { pointers.push_back(pointer(element, elements[at + 1])) }
+    if class == "backing" { backing = patches([element], "backing")[0] }
+    if class != "number" or element.name != "text" { continue }
+
+    var next = Number { ..number(element), backing: backing.take() }
+    if element.get("fill") == blue { next.pointer = pointers.pop_front() else panic("it has one") }
+    found.push(next)
+  }
+
+  expect pointers.is_empty()
+  found
+}
+
+// A pointer is a row of dots with an arrowhead, so it's neither a cut nor a fold, even in gray.
+fn pointer(shaft: Element, head: Element) -> List<Line> {
+  [leader, last] = lines([shaft]) else panic("a pointer has one elbow")
+  [arrow] = patches([head], "arrow") else panic("a pointer has a head")
+  expect shaft.get("stroke") == blue and shaft.get("stroke-dasharray") == "0.01 0.45"
+  expect head.get("fill") == blue and arrow.area() > 0.2
+  expect leader.1 == last.0 and arrow.corners[0] == last.1
+  expect distance(arrow.corners[1].mix(arrow.corners[2], 0.5), last) < blur
+  [leader, last]
 }
 
 fn number(element: Element) -> Number {
@@ -137,7 +172,13 @@ fn Patch.is_entered_by(self, line: Line) -> Bool {
   enters < leaves
 }
 
-fn distance(spot: Spot, line: Line) -> F64 {
+pub fn Patch.holds(self, spot: Spot) -> Bool {
+  @area() > 0 and @sides().all(side => length(side) < 0.01 or left_of(side, spot) > -blur)
+}
+
+pub fn Patch.middle(self) -> Spot { @corners[0].mix(@corners[2], 0.5) }
+
+pub fn distance(spot: Spot, line: Line) -> F64 {
   along = line.1 - line.0
   part = if length(line) == 0 { 0 } else { (spot - line.0).dot(along) / along.length_squared() }
   (spot - line.0.mix(line.1, part.clamp(0, 1))).length()
@@ -145,6 +186,11 @@ fn distance(spot: Spot, line: Line) -> F64 {
 
 // Returns true if some of `line` is in the patch, or less than `reach` from it.
 pub fn Patch.is_within(self, reach: F64, line: Line) -> Bool {
+  var low = @corners[0], high = @corners[0]
+  for corner in @corners { (low, high) = (low.min(corner), high.max(corner)) }
+  apart = (low - line.0.max(line.1)).max(line.0.min(line.1) - high)
+  if apart.x > reach or apart.y > reach { return false }
+
   @is_entered_by(line) or @sides().any(side => {
     [distance(side.0, line), distance(line.0, side), distance(line.1, side)].any(gap => gap < reach)
   })

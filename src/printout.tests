@@ -1,4 +1,5 @@
 // These tests read a net back from its page, and compare it with the slice.
+import ./legible
 import ./paper { Line, Patch, Sheet, blur }
 import ./polytope { Polytope }
 import ./pose { Part, Plane, Pose }
@@ -13,7 +14,7 @@ fn sheets_of(shell: Shell, radius: Radius) -> List<Sheet> {
 }
 
 // Where a side of one of the slice's faces is drawn.
-data Drawn { sheet: Int, piece: Text, line: Line }
+data Drawn { sheet: Int, face: Int, piece: Text, line: Line }
 
 // Returns how far one of the slice's faces is from flat. That's only more than rounding error if
 // its cell is level to within a hair, and then no flat paper could match its diagonals (see
@@ -35,7 +36,7 @@ fn warp(corners: [Vec3]) -> F64 {
 fn expect_true_faces(sheets: [Sheet], shell: Shell, radius: Radius) -> Map<(Int, Int), Drawn> {
   var left = Map.of(shell.faces, face => ("{face.cell}", face)), sides = Map<(Int, Int), Drawn>()
   for index, sheet in sheets {
-    for patch in sheet.faces {
+    for place, patch in sheet.faces {
       face = left.swap_remove(patch.element.get("data-cell") else "") else panic("it's drawn once")
       expect patch.element.get("fill") == "{palette.of_cell(face.cell)}"
       expect patch.corners.size == face.corners.size
@@ -53,7 +54,7 @@ fn expect_true_faces(sheets: [Sheet], shell: Shell, radius: Radius) -> Map<(Int,
       piece = patch.element.get("data-piece") else panic("a face is in a piece")
       for at, line in patch.sides() {
         ends = (face.corners[at], face.corners[(at + 1) % face.corners.size])
-        sides[ends] = Drawn { sheet: index, piece, line }
+        sides[ends] = Drawn { sheet: index, face: place, piece, line }
       }
     }
   }
@@ -77,7 +78,7 @@ fn expect_tidy_sheets(sheets: [Sheet]) {
     }
 
     paper.expect_apart(patches)
-    paper.expect_apart(sheet.numbers.map(number => number.box))
+    legible.expect_clear_numbers(sheet)
   }
 }
 
@@ -142,16 +143,19 @@ fn expect_numbers(sheets: [Sheet], shell: Shell, sides: Map<(Int, Int), Drawn>) 
     halves = [(from, to), (to, from)].map(ends => sides.get(ends) else panic("it's drawn"))
     if halves.all(half => tabs_on(sheets[half.sheet], half) == 0) { continue }
     unused.retain((_, places) => not [0, 1].any(first => [0, 1].all(at => {
-      (sheet, number) = places[(first + at) % 2]
-      sheet == halves[at].sheet and number.stands_on(halves[at].line)
+      ((sheet, number), half) = (places[(first + at) % 2], halves[at])
+      sheet == half.sheet and legible.marks(sheets[sheet], number, half.face, half.line)
     })))
   }
 
-  expect unused.is_empty()
+  expect unused.keys() == []
 }
 
 fn expect_true_net(solid: Polytope, pose: Pose, radius: Radius) {
-  :solid(shell) = slice.cut(solid, pose) else return
+  if slice.cut(solid, pose) is :solid(shell) { expect_net_of(shell, radius) }
+}
+
+fn expect_net_of(shell: Shell, radius: Radius) {
   sheets = sheets_of(shell, radius)
   sides = expect_true_faces(sheets, shell, radius)
   expect_tidy_sheets(sheets)
@@ -282,9 +286,67 @@ test "no heavy line runs through a number on a thin face" {
     ("120-cell", "turn xw 5; turn yw 5; turn zw 3; travel to -0.3"),
   )
 
-  for sheet in sheets_of(scripted_slice(name, source), 50) {
+  shell = scripted_slice(name, source)
+  for sheet in sheets_of(shell, 50) {
     crossed =
       sheet.numbers.filter(number => sheet.heavy.any(line => number.box.is_within(0.225, line)))
     expect crossed.map(number => number.text) == []
   }
+
+  expect_net_of(shell, 50)
+}
+
+// A solid that's nearly level has long, thin faces, and the rounder it is, the more of them.
+type Many = Int where 3 <= it <= 40
+
+test "every number can be read and matched with its edge, however thin the faces are" (
+  sides: (Many, Many),
+  is_prism: Bool,
+  tilts: (i8, i8, i8),
+  position: i8,
+  radius: Radius,
+) {
+  set_time_limit(120s)
+  solid = if is_prism {
+    Solid.duoprism(3 * sides.0, sides.1)
+  } else {
+    Solid.duopyramid(sides.0, sides.1)
+  }
+
+  pose = Pose()
+    .turned(:xw, F64(tilts.0) / 2)
+    .turned(:yw, F64(tilts.1) / 10)
+    .turned(:zw, F64(tilts.2) / 50)
+  expect_true_net(solid.build(), pose.moved_to(F64(position) / 400), radius)
+}
+
+fn pointer_lengths(sheets: [Sheet]) -> List<F64> {
+  numbers = sheets.flat_map(sheet => sheet.numbers.filter(number => not number.pointer.is_empty()))
+  numbers.map(number => number.pointer.map(line => paper.length(line)).sum())
+}
+
+test "a sliver with no place for its number has one nearby, with a pointer" {
+  set_time_limit(120s)
+  (name, source, radius) = each(
+    ("56+8", "turn yw 3; turn zw 90; travel to 0.02", 50),
+    ("3+82", "turn xw 10; turn yw 0.3; turn zw 0.01", 25),
+    ("12+30", "turn xw 0.01; turn yw 1; turn zw 0.01; travel to 0.02", 80),
+    // In these two, other numbers stand all round the sliver.
+    ("600-cell", "turn xw 0.00001; turn yw 0.3; travel to 0.00001", 10),
+    ("33+83", "turn xw 45; turn yw 90; turn zw 0.00001; travel to 0.02", 80),
+  )
+
+  shell = scripted_slice(name, source)
+  expect_net_of(shell, Radius(radius))
+  expect pointer_lengths(sheets_of(shell, Radius(radius))).max() is some(longest) and longest < 30
+}
+
+test "a comb of slivers has room for all of its numbers" {
+  set_time_limit(120s)
+  (name, source) = each(
+    ("88+21", "turn xw 3; turn yw 5; turn zw 10"),
+    ("257+13", "turn xw 4.64495; turn yw 0.00862; turn zw 5.65452; travel to 0.03474"),
+  )
+
+  expect_net_of(scripted_slice(name, source), 10)
 }

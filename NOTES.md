@@ -32,6 +32,9 @@ None.
     faces' 12 diagonals are too: the longest is at most one part in a million longer than the shortest.
 16. A frame's slice has the same name wherever that run names it, and in a dry run.
 17. The flipbook's list shows every digit of each frame number, in any window from 320 pixels wide.
+18. Every number on a net can be read. No heavy line or other number touches its digits, and it's never
+    under 0.8 mm type.
+19. A number is either wholly on its edge's piece, or has a pointer to its edge.
 
 ## Other rules
 - A face's type is its number of sides, so a square and a rhombus are one type, and a slanted box is
@@ -81,5 +84,10 @@ None.
 - A face that would lie on the first 0.25 mm of a tab counts as an overlap, so it goes in another piece.
 - A piece's faces have to fit in 178 by 224 mm, turned by whole degrees. The rest of a sheet is for its
   heading and for tabs. Two nets never share a sheet.
-- A net's numbers run from 1. They shrink to fit their face, and spill over one that's too thin for
-  1.2 mm type. They're only smaller than that where they would otherwise run together.
+- A net's numbers run from 1. One that stands on its edge is 0.45 mm above it, and no nearer to any other
+  cut edge. It shrinks from 3.2 to 0.8 mm type to stay in its own face. Failing that, it tries its tab
+  and then the neighboring faces, in 1.2 mm type or more, and then both in 0.8.
+- A number has a white backing if it lies over neighboring faces, or if a pointer passes behind it.
+- A number with a pointer is in 1.5 mm type, upright on the sheet, and never on a tab or a line.
+- If a piece has too many of those for the paper around it, it takes up to 25 mm more on each side, which
+  may add a sheet. If that's still too little, they're in 0.8 mm type.

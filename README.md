@@ -86,8 +86,16 @@ many millimeters the solid's radius stands for, from 10 to 80. It's 50 if it isn
 
 Print nets.html from a browser at 100%, on A4 or US Letter, and check a sheet's 50 mm ruler. Cut along
 the heavy lines, and fold along the thin ones with the printed side outside. Then glue each pale tab
-behind the edge that has the same number. A number stands upright on its edge, which tells 6 from 9.
-A large net comes in pieces, which may be on several sheets.
+behind the edge that has the same number. A large net comes in pieces, which may be on several sheets.
+
+A number stands upright on its edge, inside its own face. If the face is too thin, it's on that edge's
+own tab, or lies over the next faces. The smallest are in 0.8 mm type, and may need a magnifying glass.
+
+Some slivers have no such place. Then the number is blue, and is in a clear place nearby, often on the
+scrap. A dotted blue arrow points to its edge, always from outside that edge's face, which tells a
+sliver's two sides apart. **Copy each blue number onto the back of its piece,** at the arrow's tip,
+before you cut the scrap away. Where a hundred slivers lie side by side, their lines and arrows run
+together, and are too close to follow. Try a larger `--radius` or another frame.
 
 On a very round slice, a tab may be as thin as 0.25 mm, since wider ones would take many more pieces.
 Where a tab is too thin to glue, use tape. An edge under 5 mm has no number or tab, so a piece with no
@@ -153,6 +161,10 @@ comparison with the two limits is proved.
   or leaves its sheet. That covers the six regular solids, two polygons of up to 9 sides in any pose,
   a few rounder ones, and slices with slivers. On a smaller sample, no two pieces could have been joined.
   A different unfolding might still have fewer.
+- That on those nets, and on nearly level solids with many thin faces, each number is clear of
+  cuts and other numbers, and is on its edge's piece or has an arrow to its edge. The digits are taken to be
+  the size of Helvetica's or Arial's. If a blue number had no room, the program would stop. That none
+  runs out is tested with up to about 1,400 on a piece.
 - That nets print one sheet to a page, on A4 and US Letter, and are laid out at true size. test/print.sh
   tries that in Chromium, and is skipped if there's none.
 - That the flipbook plays every frame in order, and that its controls work. test/flipbook.sh tries that

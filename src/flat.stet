@@ -23,6 +23,39 @@ pub fn Side.at(self, along: F64, left: F64) -> Point {
   @from + point(along, left).rotate(@direction())
 }
 
+// Returns the rectangle that's from `start` to `end` along the side, and `low` to `high` left of
+// it.
+pub fn Side.strip(self, start: F64, end: F64, low: F64, high: F64) -> Shape {
+  Shape([@at(start, low), @at(end, low), @at(end, high), @at(start, high)])
+}
+
+// Returns a rectangle that goes `reach` beyond the side, all round.
+pub fn Side.widened(self, reach: F64) -> Shape { @strip(-reach, @length() + reach, -reach, reach) }
+
+// Returns true if each side has an end on either hand of the other.
+pub fn Side.crosses(self, other: Side) -> Bool { @parts(other) and other.parts(self) }
+
+fn Side.parts(self, other: Side) -> Bool {
+  along = @to - @from
+  along.cross(other.from - @from) * along.cross(other.to - @from) < 0
+}
+
+// Returns the side as a shape with no width, which overlaps whatever it enters.
+pub fn Side.line(self) -> Shape { Shape([@from, @to]) }
+
+// Returns distances along the side that are `step` apart, from its middle out to `margin` from its
+// ends.
+pub fn Side.stops(self, step: F64, margin: F64) -> List<F64> {
+  middle = @length() / 2
+  var stops: List<F64> = [middle], away = step
+  while away <= middle - margin {
+    stops.extend([middle - away, middle + away])
+    away += step
+  }
+
+  stops
+}
+
 // The corners run counterclockwise. `low` and `high` are those of the box around them.
 pub type Shape {
   pub readonly corners: List<Point>,
@@ -53,6 +86,8 @@ pub fn Shape.of_face(corners: [Vec3]) -> Shape {
 pub fn Shape.side(self, at: Int) -> Side {
   Side { from: @corners[at], to: @corners[(at + 1) % @corners.size] }
 }
+
+pub fn Shape.sides(self) -> List<Side> { List.filled_by(@corners.size, at => @side(at)) }
 
 pub fn Shape.area(self) -> F64 {
   var twice: F64 = 0
@@ -85,6 +120,19 @@ pub fn Shape.reach(self, direction: Point) -> F64 {
 fn Shape.outward(self, side: Int) -> Point { @side(side).direction().perpendicular().scale(-1) }
 
 pub fn Shape.outwards(self) -> List<Point> { List.filled_by(@corners.size, side => @outward(side)) }
+
+// Returns the point of the shape's outline that's nearest to a spot.
+pub fn Shape.nearest_to(self, spot: Point) -> Point {
+  points = @sides().map(side => {
+    side.at((spot - side.from).dot(side.direction()).clamp(0, side.length()), 0)
+  })
+
+  points.min_by(near => (near - spot).length()) else panic("a shape has sides")
+}
+
+pub fn Shape.contains(self, other: Shape) -> Bool {
+  @outwards().all(direction => other.reach(direction) <= @reach(direction) + touching)
+}
 
 // Returns true if, going in this direction, the shape ends before the other begins.
 fn Shape.comes_before(self, other: Shape, direction: Point) -> Bool {

@@ -24,6 +24,18 @@ test "a sliver with no width overlaps what it crosses" {
   expect not shape([(1, 4), (4, 1), (4, 1), (1, 4)]).overlaps(square)
 }
 
+test "a line overlaps a shape that it enters, and not one that it runs along" {
+  side = Side { from: point(0, 0), to: point(4, 3) }
+  expect side.line().overlaps(side.strip(1, 2, -0.001, 1))
+  expect not side.line().overlaps(side.strip(1, 2, 0, 1))
+  expect side.crosses(Side { from: point(0, 3), to: point(4, 0) })
+  expect not side.crosses(Side { from: point(0, 3), to: point(1, 2) })
+}
+
+test "stops go outward from a side's middle, as far as the margin" {
+  expect Side { from: point(0, 0), to: point(0, 8) }.stops(1.5, 1) == [4, 2.5, 5.5, 1, 7]
+}
+
 type Small = Int where 0 <= it <= 3
 
 fn triangle(corners: [(Small, Small); 3]) -> Shape {

@@ -11,7 +11,7 @@ fn rectangle(width: Width, height: Height) -> Shape {
 }
 
 fn pack_shapes(shapes: [Shape]) -> List<List<Placement>> {
-  pack(shapes.map(shape => Piece { extent: Extent().including(shape) }))
+  pack(shapes.map(shape => fit_of(Piece { extent: Extent().including(shape) }, 0)))
 }
 
 test "small pieces share a sheet" {
@@ -33,6 +33,23 @@ test "each piece is placed once, with a margin all round" (sizes: List<(Width, H
         gap = shape.low.max(other.low) - shape.high.min(other.high)
         expect max(gap.x, gap.y) > 11.99
       }
+    }
+  }
+}
+
+test "pieces' plots are upright, on their sheets and apart, however much they ask for" (
+  pieces: List<(Width, Height, u8)>,
+) {
+  fits = pieces.map(((width, height, spare)) => {
+    fit_of(Piece { extent: Extent().including(rectangle(width, height)) }, F64(spare))
+  })
+
+  for placements in pack(fits) {
+    plots = placements.map(at => plot(fits[at.piece]).moved(at.turn, at.shift))
+    for at, placed in plots {
+      expect placed.side(0).direction().x.is_near(1, 1e-9)
+      expect placed.low.x > 0 and placed.low.y > 0 and placed.high.x < 190 and placed.high.y < 236
+      expect not plots[..at].any(other => other.overlaps(placed))
     }
   }
 }

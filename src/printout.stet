@@ -1,7 +1,8 @@
 // Draws nets as SVG sheets, in a web page that prints them at true size.
 import markup
 import ./flat { Point, Shape, Side }
-import ./labels { Label }
+import ./label { Label, Pointer }
+import ./labels
 import ./measure { Radius }
 import ./packing { Placement }
 import ./palette
@@ -16,6 +17,8 @@ pub data Model { frame: Int, name: Text, shell: Shell }
 
 // No paper size is set, since a sheet fits inside these margins on both A4 and US Letter.
 const style: Html = embed "printout.html"
+
+const pointer_color = "#0033cc"
 
 pub fn page(title: Str, models: [Model], radius: Radius) -> Text {
   html: Html = """
@@ -34,12 +37,12 @@ pub fn page(title: Str, models: [Model], radius: Radius) -> Text {
 fn sheets(title: Str, model: Model, radius: Radius) -> List<Html> {
   surface = Surface(model.shell, radius)
   net = unfold.of(surface, packing.room)
-  numbers = labels.of(surface, net)
-  packed = packing.pack(net.pieces)
+  labeled = labels.of(surface, net)
+  packed = packing.pack(labeled.map(numbered => numbered.fit))
   (width, height) = (packing.sheet.x, packing.sheet.y)
   var drawn = List<Html>()
   for index, placements in packed {
-    pieces = placements.map(at => piece(model.shell, surface, net, numbers[at.piece], at))
+    pieces = placements.map(at => piece(model.shell, surface, net, labeled[at.piece].labels, at))
     drawn.push("""
       <svg xmlns="http://www.w3.org/2000/svg" width="{width}mm" height="{height}mm" viewBox="0 0 {width} {height}" font-family="Helvetica, Arial, sans-serif" stroke-linejoin="round" stroke-linecap="round">
       <text x="1" y="5" font-size="4" font-weight="bold">{title} · frame {model.frame} · {model.name}</text>
@@ -77,11 +80,13 @@ fn piece(shell: Shell, surface: Surface, net: Net, numbers: [Label], placement: 
     }
   }
 
+  // The pointers go under all of the numbers, whose backings hide any that pass behind them.
+  arrows = numbers.filter_map(label => arrow(placement, try label.pointer))
   """
     <g data-piece="{placement.piece + 1}">
     {fills}<path class="fold" d="{path(placement, folds)}" fill="none" stroke="black" stroke-width="0.12"/>
     <path class="cut" d="{path(placement, cuts)}" fill="none" stroke="black" stroke-width="0.45"/>
-    <g class="number" text-anchor="middle">{numbers.map(label => number(placement, label))}</g>
+    {arrows}<g class="number" text-anchor="middle">{numbers.map(label => number(placement, label))}</g>
     </g>
 
     """
@@ -91,7 +96,26 @@ fn number(placement: Placement, label: Label) -> Html {
   (x, y) = on_sheet(placement, label.foot)
   direction = label.direction.rotate(placement.turn)
   degrees = (-direction.y).atan2(direction.x).to_degrees().round_to(2)
-  "<text x='{x}' y='{y}' font-size='{label.size}' transform='rotate({degrees} {x} {y})'>{label.number}</text>\n"
+  digits: Html = "<text x='{x}' y='{y}' font-size='{label.size}' transform='rotate({degrees} {x} {y})'>{label.number}</text>\n"
+  backing: Html = if label.needs_backing {
+    "<polygon class='backing' points='{outline(placement, label.box)}' fill='white'/>\n"
+  } else {
+    ""
+  }
+
+  if label.pointer is none { return "{backing}{digits}" }
+  "{backing}<g fill='{pointer_color}'>{digits}</g>\n"
+}
+
+// It's dotted and has a head, so even a gray printer can't make it look like a cut or a fold.
+fn arrow(placement: Placement, pointer: Pointer) -> Html {
+  back = Side { from: pointer.tip, to: pointer.elbow }
+  head = Shape([pointer.tip, back.at(1, -0.3), back.at(1, 0.3)])
+  """
+    <path class="pointer" d="{path(placement, pointer.sides())}" fill="none" stroke="{pointer_color}" stroke-width="0.25" stroke-dasharray="0.01 0.45"/>
+    <polygon class="arrow" points="{outline(placement, head)}" fill="{pointer_color}"/>
+
+    """
 }
 
 fn outline(placement: Placement, shape: Shape) -> Text {

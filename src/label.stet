@@ -1,0 +1,56 @@
+// A number on a net, the paper that it needs, and the lines that it has to keep clear of.
+import ./extent { Fit }
+import ./flat { Point, Shape, Side }
+import ./surface { Half }
+
+// A half that needs its number, and where it and its face lie.
+pub data Edge { number: Int, half: Half, side: Side, face: Shape }
+
+// A side that isn't joined to another face, or one of its tab's outer sides.
+pub data Cut { half: Half, side: Side }
+
+// A piece's labels, and how it has to lie on its sheet to have room for them.
+pub data Labeled { labels: List<Label>, fit: Fit }
+
+// A number is this far above its edge, and is no nearer to any other line that's cut.
+const gap: F64 = 0.45
+
+// It keeps this much paper to itself, beside it and above it.
+const padding: F64 = 0.2
+
+// `foot` is the middle of its baseline, and `size` is its font's. `box` is the paper that it keeps
+// to itself, and `clearing` is what no cut may enter. If a fold or a pointer runs through the box,
+// it needs a backing, or a 0 could be read as an 8.
+pub data Label {
+  number: Int,
+  size: F64,
+  foot: Point,
+  direction: Point,
+  box: Shape,
+  clearing: Shape,
+  pointer: Pointer? = none,
+  needs_backing: Bool = false,
+}
+
+// A sliver's two long sides look like one line. So a pointer's last stretch, from its elbow, is
+// always square to the edge and outside its face, and that tells which side it means.
+pub data Pointer { tail: Point, elbow: Point, tip: Point }
+
+pub fn Pointer.sides(self) -> List<Side> {
+  [Side { from: @tail, to: @elbow }, Side { from: @elbow, to: @tip }]
+}
+
+// Stands a number upright on a side, this far along it. A digit is about 0.56 of its font's size
+// wide, and 0.72 of it tall.
+pub fn Label.new(number: Int, size: F64, side: Side, along: F64) -> Label {
+  (half_width, top) = (F64("{number}".size) * 0.28 * size, gap + 0.72 * size)
+  (left, right) = (along - half_width, along + half_width)
+  Label {
+    number,
+    size,
+    foot: side.at(along, gap),
+    direction: side.direction(),
+    box: side.strip(left - padding, right + padding, gap, top + padding),
+    clearing: side.strip(left - gap, right + gap, 0, top + gap),
+  }
+}

@@ -1,0 +1,116 @@
+// Finds clear places for the numbers that can't stand on their edges, with a pointer from each.
+import ./flat { Point, Side }
+import ./label { Cut, Edge, Label, Labeled, Pointer }
+import ./packing
+import ./spots { Spots }
+import ./unfold { Piece }
+
+// These are tried in order, until all of a piece's numbers have places. Only a comb of a hundred
+// slivers or so needs `spare` paper around it.
+table Plan | size: F64 | spare: F64 | keeps_off_pointers: Bool {
+  usual    | 1.5       | 0          | true
+  roomy    | 1.5       | 25         | true
+  cramped  | 0.8       | 25         | false
+}
+
+// The length of a pointer's last stretch, and the room that it needs on each side.
+const stub: F64 = 1.3
+const berth: F64 = 0.2
+
+// These are how many millimeters longer a pointer would rather be than cross a cut or another
+// pointer, than have a cut nearer its tip, and than pass behind a number.
+const crossing_cost: F64 = 4
+const crowding_cost: F64 = 10
+const hiding_cost: F64 = 1000
+
+// Only this many of the nearest spots are compared.
+const shortlist = 200
+
+// Returns a piece's labels: those that stand on their edges, and one for each of the other edges.
+pub fn add(standing: [Label], edges: [Edge], piece: Piece, cuts: [Cut]) -> Labeled {
+  for plan in Plan.all {
+    if follow(plan, standing, edges, piece, cuts) is some(labeled) { return labeled }
+  }
+
+  panic("the last plan has room for every number")
+}
+
+fn follow(plan: Plan, standing: [Label], edges: [Edge], piece: Piece, cuts: [Cut]) -> Labeled? {
+  fit = packing.fit_of(piece, plan.spare)
+  var labels = copy standing
+  highest = edges.map(edge => edge.number).max() else return Labeled { labels, fit }
+  var spots = Spots(packing.plot(fit), plan.size, highest)
+  for side in piece.faces.values().flat_map(face => face.sides()) { spots.block(side.line()) }
+  for other in standing { spots.block(other.box) }
+  for _, tab in piece.tabs { spots.block(tab) }  // There it would be taken for the tab's number.
+
+  var drawn = List<Side>()
+  for edge in edges {
+    found = try cheapest(edge, spots, cuts, drawn, labels)
+    spots.block(found.box)
+    for side in found.pointer?.sides() else [] {
+      if plan.keeps_off_pointers { spots.block(side.widened(berth)) }
+      drawn.push(side)
+    }
+
+    labels.push(found)
+  }
+
+  tracks = drawn.map(side => side.widened(berth))
+  for edit done in labels {
+    if tracks.any(track => track.overlaps(done.box)) { done.needs_backing = true }
+  }
+
+  Labeled { labels, fit }
+}
+
+// `drawn` has the sides of the earlier pointers. Returns none if there are no spots left.
+fn cheapest(edge: Edge, spots: Spots, cuts: [Cut], drawn: [Side], others: [Label]) -> Label? {
+  ends = ends_on(edge, cuts, drawn, others)
+  var nearest = spots.free.map((spot, clearing) => {
+    middle = clearing.low.mix(clearing.high, 0.5)
+    end = ends.min_by(end => end.cost_from(middle)) else panic("an edge has a middle")
+    (spot, end, end.cost_from(middle))
+  })
+
+  nearest.sort_by(choice => choice.2)
+  lines = cuts.map(cut => cut.side) + drawn
+  var best: Label? = none, least = F64.infinity()
+  for (spot, end, cost_so_far) in nearest.first_items(shortlist) {
+    if cost_so_far >= least { break }
+    choice = spots.label(edge.number, spot)
+    if choice.clearing.overlaps(Side { from: end.elbow, to: end.tip }.widened(berth)) { continue }
+
+    leader = Side { from: choice.clearing.nearest_to(end.elbow), to: end.elbow }
+    track = leader.widened(berth)
+    cost = cost_so_far
+      + crossing_cost * F64(lines.count(line => line.crosses(leader)))
+      + hiding_cost * F64(others.count(other => other.box.overlaps(track)))
+    if cost < least {
+      pointer = Pointer { tail: leader.from, elbow: end.elbow, tip: end.tip }
+      (best, least) = (Label { ..choice, pointer }, cost)
+    }
+  }
+
+  best
+}
+
+// A place for a pointer's last stretch, and what counts against it.
+data End { elbow: Point, tip: Point, cost: F64 }
+
+fn End.cost_from(self, start: Point) -> F64 { @cost + (start - @elbow).length() }
+
+// A tip keeps a millimeter from the edge's ends, where it could seem to mean the next edge.
+fn ends_on(edge: Edge, cuts: [Cut], drawn: [Side], others: [Label]) -> List<End> {
+  (side, length) = (edge.side, edge.side.length())
+  lines = cuts.filter(cut => cut.half != edge.half).map(cut => cut.side.line())
+  pointers = drawn.map(stretch => stretch.line())
+  side.stops((length - 2.1) / 10, 1).map(along => {
+    strips = [stub, 1, 0.5, 0.25].map(depth => side.strip(along - 0.5, along + 0.5, -depth, -0.001))
+    cost = (along / length - 0.5).abs()
+      + crossing_cost * F64(pointers.count(pointer => pointer.overlaps(strips[0])))
+      + crowding_cost * F64(strips.count(strip => lines.any(line => line.overlaps(strip))))
+      + hiding_cost * F64(others.count(other => other.box.overlaps(strips[0])))
+    End { elbow: side.at(along, -stub), tip: side.at(along, 0), cost }
+  })
+}

@@ -78,13 +78,6 @@ expect_faces 2000
 expect_exit 0 "$PROGRAM" 1000x3 --do 'hold 1' --net all --radius 80
 expect_faces 1002
 
-# The most crowded comb of slivers that's been found still has both numbers for each tab.
-count() { grep -o "$1" frames/nets.html | wc -l; }
-expect_exit 0 "$PROGRAM" 616+6 --do 'turn xw 3; turn yw 5; turn zw 0.00001; travel to 0.5' \
-  --net 1 --radius 80
-test "$(count "<text x='")" -eq $((2 * $(count "class='tab'")))
-test "$(count 'class="pointer"')" -gt 1300
-
 expect_exit 2 "$PROGRAM" 5-cell --do 'hold 501' --net "$(seq -s , 501)" --big --out never
 expect_text err '--net'
 test ! -e never

@@ -1,0 +1,24 @@
+import ./flat { point }
+import ./surface { Half }
+
+// No real net that's been tried needs the last plan, so this follows each by itself.
+test "a plan for a comb keeps its numbers apart and on the piece's plot, and points at each edge" {
+  var piece = Piece {}, edges = List<Edge>()
+  for at in 0..40 {
+    side = Side { from: point(0, F64(at) / 2), to: point(9, F64(at) / 2) }
+    face = side.strip(0, 9, 0, 0.1)
+    piece.faces[at] = face
+    piece.extent = piece.extent.including(face)
+    edges.push(Edge { number: 970 + at, half: Half { face: at, side: 0 }, side, face })
+  }
+
+  cuts = edges.map(edge => Cut { half: edge.half, side: edge.side })
+  done = follow(each(Plan.roomy, Plan.cramped), [], edges, piece, cuts) else panic("there's room")
+  expect done.labels.map(placed => placed.number) == edges.map(edge => edge.number)
+  for at, placed in done.labels {
+    expect placed.size >= 0.8 and packing.plot(done.fit).contains(placed.clearing)
+    expect not piece.faces.any((_, face) => face.overlaps(placed.clearing))
+    expect not done.labels[..at].any(other => other.box.overlaps(placed.box))
+    expect placed.pointer?.tip.y == edges[at].side.from.y
+  }
+}

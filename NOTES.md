@@ -34,7 +34,8 @@ None.
 17. The flipbook's list shows every digit of each frame number, in any window from 320 pixels wide.
 18. Every number on a net can be read. No heavy line or other number touches its digits, and it's never
     under 0.8 mm type.
-19. A number is either wholly on its edge's piece, or has a pointer to its edge.
+19. A number is either wholly on its edge's piece, or has a pointer to its edge. It's plain which edge
+    that is, and a 6 can't be taken for a 9.
 
 ## Other rules
 - A face's type is its number of sides, so a square and a rhombus are one type, and a slanted box is
@@ -87,6 +88,7 @@ None.
 - A net's numbers run from 1. One that stands on its edge is 0.45 mm above it, and no nearer to any other
   cut edge. It shrinks from 3.2 to 0.8 mm type to stay in its own face. Failing that, it tries its tab
   and then the neighboring faces, in 1.2 mm type or more, and then both in 0.8.
+- A number has a dot after it if all of its digits are 0, 1, 6, 8 or 9.
 - A number has a white backing if it lies over neighboring faces, or if a pointer passes behind it.
 - A number with a pointer is in 1.5 mm type, upright on the sheet, and never on a tab or a line.
 - If a piece has too many of those for the paper around it, it takes up to 25 mm more on each side, which

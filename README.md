@@ -90,6 +90,7 @@ behind the edge that has the same number. A large net comes in pieces, which may
 
 A number stands upright on its edge, inside its own face. If the face is too thin, it's on that edge's
 own tab, or lies over the next faces. The smallest are in 0.8 mm type, and may need a magnifying glass.
+A dot follows any number that could be read upside down, as in "6." and "9.", or "18." and "81.".
 
 Some slivers have no such place. Then the number is blue, and is in a clear place nearby, often on the
 scrap. A dotted blue arrow points to its edge, always from outside that edge's face, which tells a

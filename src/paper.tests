@@ -11,9 +11,15 @@ pub const blur: F64 = 3e-4
 
 pub data Patch { element: Element, corners: List<Spot> }
 
-// `box` is around the digits, and its first side is their baseline. A pointer's lines run from the
-// number, and a backing is painted just before it.
-pub data Number { text: Text, box: Patch, pointer: List<Line> = [], backing: Patch? = none }
+// `box` is around the digits and any dot, and its first side is their baseline. A pointer's lines
+// run from the number, and a backing is painted just before it.
+pub data Number {
+  text: Text,
+  box: Patch,
+  has_dot: Bool,
+  pointer: List<Line> = [],
+  backing: Patch? = none,
+}
 
 pub data Sheet {
   root: Element,
@@ -71,7 +77,7 @@ fn numbers(elements: [Element]) -> List<Number> {
     if class == "backing" { backing = patches([element], "backing")[0] }
     if class != "number" or element.name != "text" { continue }
 
-    var next = Number { ..number(element), backing: backing.take() }
+    var next = Number { ..number(element, elements.get(at + 1)), backing: backing.take() }
     if element.get("fill") == blue { next.pointer = pointers.pop_front() else panic("it has one") }
     found.push(next)
   }
@@ -91,7 +97,7 @@ fn pointer(shaft: Element, head: Element) -> List<Line> {
   [leader, last]
 }
 
-fn number(element: Element) -> Number {
+fn number(element: Element, next: read Element?) -> Number {
   turn = element.get("transform") else panic("a number is turned")
   [degrees, x, y] = turn.trim_prefix("rotate(")
       .trim_suffix(")")
@@ -106,8 +112,18 @@ fn number(element: Element) -> Number {
     (vectors.vec2(x, y), vectors.vec2(degrees.to_radians().cos(), degrees.to_radians().sin()))
   right = along.scale(F64(element.text.size) * 0.556 * size / 2)
   up = vectors.vec2(along.y, -along.x).scale(0.716 * size)
-  corners: List<Spot> = [foot - right, foot + right, foot + right + up, foot - right + up]
-  Number { text: element.text, box: Patch { element, corners } }
+  var end = foot + right, has_dot = false
+  if next is some(dot) and dot.name == "circle" {
+    // It sits on the baseline, just after the digits, and is large enough to print.
+    (center, radius) = (vectors.vec2(dot.number("cx"), dot.number("cy")), dot.number("r"))
+    past = (center - end).dot(along)
+    expect radius > 0.1 and radius < past < 2 * radius
+    expect left_of((foot, end), center).is_near(radius, 0.005)
+    (end, has_dot) = (end + along.scale(past + radius), true)
+  }
+
+  corners: List<Spot> = [foot - right, end, end + up, foot - right + up]
+  Number { text: element.text, box: Patch { element, corners }, has_dot }
 }
 
 // Returns true if the number is upright on the line, and just above it.

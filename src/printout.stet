@@ -1,7 +1,7 @@
 // Draws nets as SVG sheets, in a web page that prints them at true size.
 import markup
 import ./flat { Point, Shape, Side }
-import ./label { Label, Pointer }
+import ./label { Dot, Label, Pointer }
 import ./labels
 import ./measure { Radius }
 import ./packing { Placement }
@@ -96,7 +96,8 @@ fn number(placement: Placement, label: Label) -> Html {
   (x, y) = on_sheet(placement, label.foot)
   direction = label.direction.rotate(placement.turn)
   degrees = (-direction.y).atan2(direction.x).to_degrees().round_to(2)
-  digits: Html = "<text x='{x}' y='{y}' font-size='{label.size}' transform='rotate({degrees} {x} {y})'>{label.number}</text>\n"
+  after: Html = label.dot.map(spot => dot(placement, spot)) else ""
+  digits: Html = "<text x='{x}' y='{y}' font-size='{label.size}' transform='rotate({degrees} {x} {y})'>{label.number}</text>{after}\n"
   backing: Html = if label.needs_backing {
     "<polygon class='backing' points='{outline(placement, label.box)}' fill='white'/>\n"
   } else {
@@ -105,6 +106,11 @@ fn number(placement: Placement, label: Label) -> Html {
 
   if label.pointer is none { return "{backing}{digits}" }
   "{backing}<g fill='{pointer_color}'>{digits}</g>\n"
+}
+
+fn dot(placement: Placement, spot: Dot) -> Html {
+  (x, y) = on_sheet(placement, spot.center)
+  "<circle cx='{x}' cy='{y}' r='{spot.radius.round_to(4)}'/>"
 }
 
 // It's dotted and has a head, so even a gray printer can't make it look like a cut or a fold.

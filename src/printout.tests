@@ -331,8 +331,7 @@ test "a sliver with no place for its number has one nearby, with a pointer" {
     ("56+8", "turn yw 3; turn zw 90; travel to 0.02", 50),
     ("3+82", "turn xw 10; turn yw 0.3; turn zw 0.01", 25),
     ("12+30", "turn xw 0.01; turn yw 1; turn zw 0.01; travel to 0.02", 80),
-    // In these two, other numbers stand all round the sliver.
-    ("600-cell", "turn xw 0.00001; turn yw 0.3; travel to 0.00001", 10),
+    // Here, other numbers stand all round the slivers.
     ("33+83", "turn xw 45; turn yw 90; turn zw 0.00001; travel to 0.02", 80),
   )
 
@@ -341,12 +340,26 @@ test "a sliver with no place for its number has one nearby, with a pointer" {
   expect pointer_lengths(sheets_of(shell, Radius(radius))).max() is some(longest) and longest < 30
 }
 
-test "a comb of slivers has room for all of its numbers" {
+test "a small, crowded net has room for all of its numbers" {
   set_time_limit(120s)
   (name, source) = each(
+    ("600-cell", "turn xw 0.00001; turn yw 0.3; travel to 0.00001"),
     ("88+21", "turn xw 3; turn yw 5; turn zw 10"),
     ("257+13", "turn xw 4.64495; turn yw 0.00862; turn zw 5.65452; travel to 0.03474"),
   )
 
   expect_net_of(scripted_slice(name, source), 10)
+}
+
+test "a dot follows each number that could be read upside down" {
+  shell = middle_slice(Solid.duopyramid(20, 21).build(), Pose().turned(:xw, 17).turned(:yw, 29))
+  numbers = sheets_of(shell, 80).flat_map(sheet => sheet.numbers)
+  dotted = [
+    1, 6, 8, 9, 10, 11, 16, 18, 19, 60, 61, 66, 68, 69, 80, 81, 86, 88, 89, 90, 91, 96, 98, 99, 100,
+    101,
+  ]
+  for value in 1..=105 {
+    expect numbers.filter(number => number.text == "{value}").map(number => number.has_dot)
+      == List.filled(2, dotted.has(value))
+  }
 }

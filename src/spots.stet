@@ -11,7 +11,7 @@ pub type Spots { base: Side, size: F64, pitch: F64, pub readonly free: Map<Spot,
 // Covers a plot with spots that are wide enough for any number up to `highest`.
 pub fn Spots.new(plot: Shape, size: F64, highest: Int) -> Spots {
   var spots = Spots { base: plot.side(0), size, pitch: size * 2 / 3, free: Map() }
-  widest = Int(10).pow("{highest}".size) - 1
+  widest = Int(10).pow("{highest}".size) - 1  // All nines, so it has a dot too.
   for spot in spots.around(plot, 0) {
     clearing = spots.label(widest, spot).clearing
     if plot.contains(clearing) { spots.free[spot] = clearing }

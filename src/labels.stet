@@ -14,20 +14,20 @@ const orders: [[F64; 7]; 2] = [
   [0.38, 0.26, 0.5, 0.14, 0.62, 0.74, 0.86],
 ]
 
-// What a number can be printed on, and still stay with its edge when the piece is cut out.
-type Ground = face | tab | neighbors
+// These are for a number that doesn't fit its face otherwise. The last needs a magnifying glass.
+const small_sizes: [F64; 3] = [1.2, 1, smallest]
+const smallest: F64 = 0.8
 
-// What's tried, in order and all along the edge, for a number that those leave out. The smallest
-// size needs a magnifying glass.
+// Where else a number can stand on its edge, and still stay with it when the piece is cut out.
+type Ground = tab | neighbors
+
+// These are tried in order, for a number that doesn't fit its face at all.
 const fallbacks: List<(Ground, F64)> = [
-  (:face, 1.2),
-  (:face, 1),
-  (:face, 0.8),
   (:tab, 1.9),
   (:tab, 1.2),
   (:neighbors, 1.2),
-  (:tab, 0.8),
-  (:neighbors, 0.8),
+  (:tab, smallest),
+  (:neighbors, smallest),
 ]
 
 // Returns the labels of each piece. An edge has a number if it has a tab.
@@ -67,8 +67,7 @@ fn of_piece(surface: Surface, piece: Piece, numbers: Map<Half, Int>, cuts: [Cut]
     })
 
     if wanted.is_empty() { continue }
-    tries = sizes.flat_map(size => orders.map(places => arrange(wanted, size, places, lines)))
-    best = tries.min_by(tried => tried.left_out.size) else panic("there are sizes")
+    best = of_face(wanted, lines)
     labels.extend(best.labels)
     waiting.extend(best.left_out)
   }
@@ -85,14 +84,51 @@ fn of_piece(surface: Surface, piece: Piece, numbers: Map<Half, Int>, cuts: [Cut]
   pointers.add(labels, waiting, piece, cuts)
 }
 
-data Arrangement { labels: List<Label> = [], left_out: List<Edge> = [] }
+data Arrangement { labels: List<Label> = [], left_out: List<Edge> }
 
-// Puts as many of a face's numbers inside it as it can, all at one size.
-fn arrange(wanted: [Edge], size: F64, places: [F64], lines: [Shape]) -> Arrangement {
-  var done = Arrangement {}
-  for edge in wanted {
-    stops = places.map(place => place * edge.side.length())
-    match first_clear(edge.number, size, edge.side, stops, edge.face, lines, done.labels) {
+// Puts as many of a face's numbers inside it as it can, and as large as it can.
+fn of_face(wanted: [Edge], lines: [Shape]) -> Arrangement {
+  empty = Arrangement { left_out: wanted }
+  tries = sizes.flat_map(size => orders.map(places => empty.spaced(size, places, lines)))
+  var best = tries.min_by(tried => tried.left_out.size) else panic("there are sizes")
+  for size in small_sizes { best = best.squeezed(size, lines) }
+
+  // One that's still left out may fit if the others shrink too.
+  for places in orders {
+    if best.left_out.is_empty() { break }
+    shrunk = empty.spaced(smallest, places, lines).squeezed(smallest, lines)
+    if shrunk.left_out.size < best.left_out.size { best = shrunk }
+  }
+
+  best
+}
+
+fn Arrangement.spaced(take self, size: F64, places: [F64], lines: [Shape]) -> Arrangement {
+  @filled(size, lines, side => places.map(place => place * side.length()))
+}
+
+fn Arrangement.squeezed(take self, size: F64, lines: [Shape]) -> Arrangement {
+  @filled(size, lines, side => all_along(side))
+}
+
+// Adds each number that was left out, if it fits at this size at one of its edge's stops.
+fn Arrangement.filled(
+  take self,
+  size: F64,
+  lines: [Shape],
+  stops: fn(Side) -> List<F64>,
+) -> Arrangement {
+  var done = Arrangement { labels: @labels, left_out: [] }
+  for edge in @left_out {
+    match first_clear(
+      edge.number,
+      size,
+      edge.side,
+      stops(edge.side),
+      edge.face,
+      lines,
+      done.labels,
+    ) {
       some(found) => done.labels.push(found)
       none => done.left_out.push(edge)
     }
@@ -100,6 +136,8 @@ fn arrange(wanted: [Edge], size: F64, places: [F64], lines: [Shape]) -> Arrangem
 
   done
 }
+
+fn all_along(side: Side) -> List<F64> { side.stops(0.2, 0) }
 
 // Stands a number on its edge, as near the middle as this ground has room for it.
 fn stand(
@@ -112,12 +150,19 @@ fn stand(
 ) -> Label? {
   around = edge.side.widened(3 * size)
   near = cuts.filter(cut => cut.side.line().overlaps(around))
-  (lines, stops) = (near.map(cut => cut.side.line()), edge.side.stops(0.2, 0))
+  stops = all_along(edge.side)
   match ground {
-    :face => first_clear(edge.number, size, edge.side, stops, edge.face, lines, others)
     :tab => {
       tab = try piece.tabs.get(edge.half)
-      first_clear(edge.number, size, tab.side(0), stops, tab, lines, others)
+      first_clear(
+        edge.number,
+        size,
+        tab.side(0),
+        stops,
+        tab,
+        near.map(cut => cut.side.line()),
+        others,
+      )
     }
     :neighbors => {
       // If no other cut enters the clearing, it's all on this piece's faces. They're widened, since

@@ -363,3 +363,9 @@ test "a dot follows each number that could be read upside down" {
       == List.filled(2, dotted.has(value))
   }
 }
+
+test "a face's numbers all shrink, if that saves one of them from needing a pointer" {
+  shell = scripted_slice("15+10", "turn xw 45; turn yw 10; turn zw 5")
+  expect_net_of(shell, 50)
+  expect pointer_lengths(sheets_of(shell, 50)) == []
+}

@@ -43,6 +43,14 @@ fn sheets(title: Str, model: Model, radius: Radius) -> List<Html> {
   var drawn = List<Html>()
   for index, placements in packed {
     pieces = placements.map(at => piece(model.shell, surface, net, labeled[at.piece].labels, at))
+    has_pointers =
+      placements.any(at => labeled[at.piece].labels.any(label => label.pointer is not none))
+    reminder: Html = if has_pointers {
+      "<text class='reminder' x='189' y='8.2' font-size='2.6' text-anchor='end' fill='{pointer_color}'>First copy each blue number onto the back of its piece, where its dotted arrow points.</text>\n"
+    } else {
+      ""
+    }
+
     drawn.push("""
       <svg xmlns="http://www.w3.org/2000/svg" width="{width}mm" height="{height}mm" viewBox="0 0 {width} {height}" font-family="Helvetica, Arial, sans-serif" stroke-linejoin="round" stroke-linecap="round">
       <text x="1" y="5" font-size="4" font-weight="bold">{title} · frame {model.frame} · {model.name}</text>
@@ -50,7 +58,7 @@ fn sheets(title: Str, model: Model, radius: Radius) -> List<Html> {
       <path class="ruler" d="M1,11L51,11M1,8L1,11M11,9.5L11,11M21,9.5L21,11M31,9.5L31,11M41,9.5L41,11M51,8L51,11" fill="none" stroke="black" stroke-width="0.2"/>
       <text x="53" y="11" font-size="3">50 mm</text>
       <text x="189" y="11" font-size="2.6" text-anchor="end">Cut the heavy lines, and fold the thin ones with the print outside. Glue each tab behind its number.</text>
-      {pieces}</svg>
+      {reminder}{pieces}</svg>
 
       """)
   }

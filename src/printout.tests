@@ -72,6 +72,9 @@ fn expect_tidy_sheets(sheets: [Sheet]) {
     )
     expect paper.length(sheet.ruler[0]) == 50 and not sheet.faces.is_empty()
 
+    has_pointers = sheet.numbers.any(number => not number.pointer.is_empty())
+    expect sheet.words.contains("copy each blue number onto the back") == has_pointers
+
     patches = sheet.faces + sheet.tabs
     for patch in patches + sheet.numbers.map(number => number.box) {
       expect patch.corners.all(corner => 0.5 < corner.x < 189.5 and 13 < corner.y < 249.5)

@@ -583,6 +583,67 @@ fn printed_by(arguments: Str) -> Text {
   result.stdout
 }
 
+test "nets with thin faces are measured and saved like any others" with scenarios {
+  set_time_limit(120s)
+  with_tool(() => {
+    expect printed_by("37+27 --do 'turn xw 3' --net 1") == """
+      37+27 duopyramid: 64 corners, 1063 edges, 1998 faces, 999 cells
+      frame    1  544-faced solid: 485 corners, 1,027 edges, 544 faces (122 triangles, 422 quadrilaterals)
+      net      1  544-faced solid: edges 0.0 to 70.6 mm, volume 257.1 ml
+      saved 1 frame; to watch, open frames/flipbook.html
+      saved 1 net; to print, open frames/nets.html
+
+      """
+    expect printed_by("29x117 --do 'turn yw 55; turn xw 5; turn zw 3; travel to 0.1' --net 1")
+      == """
+        29x117 duoprism: 3393 corners, 6786 edges, 3539 faces, 146 cells
+        frame    1  134-faced solid: 264 corners, 396 edges, 134 faces (87 quadrilaterals, 30 pentagons, 1 octagon, 1 tetradecagon, 2 pentadecagons, 6 hexadecagons, 1 heptadecagon, 2 octadecagons, 1 enneadecagon, 2 23-gons, 1 28-gon)
+        net      1  134-faced solid: edges 0.1 to 70.6 mm, volume 308.4 ml
+        saved 1 frame; to watch, open frames/flipbook.html
+        saved 1 net; to print, open frames/nets.html
+
+        """
+    expect printed_by("8+9 --do 'turn xw 45; turn yw 10; turn zw 3' --net 1") == """
+      8+9 duopyramid: 17 corners, 89 edges, 144 faces, 72 cells
+      frame    1  51-faced solid: 40 corners, 89 edges, 51 faces (26 triangles, 25 quadrilaterals)
+      net      1  51-faced solid: edges 2.9 to 60.3 mm, volume 189.3 ml
+      saved 1 frame; to watch, open frames/flipbook.html
+      saved 1 net; to print, open frames/nets.html
+
+      """
+    expect printed_by("120-cell --do 'turn xw 5; turn yw 5; turn zw 3; travel to -0.3' --net 1")
+      == """
+        120-cell: 600 corners, 1200 edges, 720 faces, 120 cells
+        frame    1  54-faced solid: 104 corners, 156 edges, 54 faces (5 triangles, 11 quadrilaterals, 8 pentagons, 14 hexagons, 5 heptagons, 7 octagons, 2 enneagons, 2 decagons)
+        net      1  54-faced solid: edges 0.5 to 21.6 mm, volume 399.0 ml
+        saved 1 frame; to watch, open frames/flipbook.html
+        saved 1 net; to print, open frames/nets.html
+
+        """
+  })
+}
+
+test "the printed list has long frame numbers whole" with scenarios {
+  with_tool(() => {
+    expect printed_by("5-cell --do 'aim cell; pass over 9990' -n") == """
+      5-cell: 5 corners, 10 edges, 10 faces, 5 cells
+      frame    1  nothing
+      frame    2  tetrahedron: 4 corners, 6 edges, 4 faces (4 triangles)
+      frame 9992  point: 1 corner, 0 edges, 0 faces
+      frame 9993  nothing
+
+      """
+    expect printed_by("5-cell --do 'aim cell; pass over 10000' --big -n") == """
+      5-cell: 5 corners, 10 edges, 10 faces, 5 cells
+      frame    1  nothing
+      frame    2  tetrahedron: 4 corners, 6 edges, 4 faces (4 triangles)
+      frame 10002  point: 1 corner, 0 edges, 0 faces
+      frame 10003  nothing
+
+      """
+  })
+}
+
 test "a tesseract that passes cell first is a cube" with scenarios {
   with_tool(() => {
     expect printed_by("tesseract --do 'pass over 4'") == """

@@ -185,8 +185,10 @@ fn first_clear(
   lines: [Shape],
   others: [Label],
 ) -> Label? {
+  above = side.strip(0, side.length(), 0, 2 * size)
   for along in stops {
     choice = Label(number, size, side, along)
+    if not above.contains(choice.box) { continue }  // It could be taken for the next edge's.
     if inside is some(shape) and not shape.contains(choice.box) { continue }
     if lines.any(line => line.overlaps(choice.clearing)) { continue }
     if not others.any(other => other.box.overlaps(choice.box)) { return choice }

@@ -52,11 +52,14 @@ pub fn marks(sheet: Sheet, number: Number, face: Int, edge: Line) -> Bool {
     return (if number.stands_on(edge) { faces } else { tabs }).any(patch => patch.holds(middle))
   }
 
+  // If another cut is drawn on top of the edge, the faces beyond it may not be joined to this one.
+  is_alone = paper.times_drawn(cut_edges(sheet), edge) == 1
+
   // On a tab, it would be taken for that tab's number.
   points_at(number, edge)
     and not sheet.tabs.any(tab => tab.holds(middle))
     and not sheet.thin.any(fold => number.box.is_within(clearance, fold))
-    and not has_room(sheet, number, edge, faces)
+    and not (is_alone and has_room(sheet, number, edge, faces))
     and not has_room(sheet, number, back, tabs)
 }
 

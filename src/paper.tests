@@ -126,13 +126,13 @@ fn number(element: Element, next: read Element?) -> Number {
   Number { text: element.text, box: Patch { element, corners }, has_dot }
 }
 
-// Returns true if the number is upright on the line, and just above it.
+// Returns true if the number is upright on the line, just above it and between its ends.
 pub fn Number.stands_on(self, line: Line) -> Bool {
   (start, end) = @box.sides()[0]
-  (along, foot) = (line.1 - line.0, start.mix(end, 0.5))
+  along = line.1 - line.0
   [start, end].all(spot => left_of(line, spot).is_near(0.45, 0.005))
     and (end - start).dot(along) > 0
-    and 0 < (foot - line.0).dot(along) < along.length_squared()
+    and [start, end].all(spot => 0 < (spot - line.0).dot(along) < along.length_squared())
 }
 
 fn lines(paths: [Element]) -> List<Line> {

@@ -372,3 +372,14 @@ test "a face's numbers all shrink, if that saves one of them from needing a poin
   expect_net_of(shell, 50)
   expect pointer_lengths(sheets_of(shell, 50)) == []
 }
+
+test "a number doesn't hang past its edge's end, where it could be taken for the next edge's" {
+  expect_net_of(scripted_slice("26+12", "turn xw 15; turn yw 3; turn zw 1"), 25)
+  expect_net_of(scripted_slice("59+26", "turn xw 90; turn yw 1; turn zw 10; travel to 0.001"), 25)
+}
+
+test "a sliver in a crack with no width has a pointer" {
+  shell = scripted_slice("12+10", "turn xw 90; turn yw 0.00001; turn zw 0.00001")
+  expect_net_of(shell, 50)
+  expect pointer_lengths(sheets_of(shell, 50)) != []
+}

@@ -1,7 +1,9 @@
 # Notes
 
 ## Open questions
-None.
+- Is a tiny number in its own face better than a larger one beside it? The ticket puts a number inside its
+  face "wherever it fits there", down to the smallest type. So for now one shrinks to 0.8 mm before it
+  tries its tab or the neighboring faces, even if it could be 1.2 mm or more there.
 
 ## Rules that must always hold
 1. Every solid slice is closed and in one piece: each edge joins exactly two faces, each face has

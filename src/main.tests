@@ -28,6 +28,46 @@ test "names each shape of a tesseract that passes corner first" with scenarios {
   })
 }
 
+test "with no arguments, it saves a tour of the tesseract" with scenarios {
+  with_tool(() => {
+    expect printed_by("") == """
+      tesseract: 16 corners, 32 edges, 24 faces, 8 cells
+      frame    1  nothing
+      frame    2  point: 1 corner, 0 edges, 0 faces
+      frame    3  tetrahedron: 4 corners, 6 edges, 4 faces (4 triangles)
+      frame   15  truncated tetrahedron: 12 corners, 18 edges, 8 faces (4 triangles, 4 hexagons)
+      frame   26  octahedron: 6 corners, 12 edges, 8 faces (8 triangles)
+      frame   27  truncated tetrahedron: 12 corners, 18 edges, 8 faces (4 triangles, 4 hexagons)
+      frame   38  tetrahedron: 4 corners, 6 edges, 4 faces (4 triangles)
+      frame   50  point: 1 corner, 0 edges, 0 faces
+      frame   51  nothing
+      frame   52  cuboid: 8 corners, 12 edges, 6 faces (6 quadrilaterals)
+      frame   60  hexagonal prism: 12 corners, 18 edges, 8 faces (6 quadrilaterals, 2 hexagons)
+      frame   66  cuboid: 8 corners, 12 edges, 6 faces (6 quadrilaterals)
+      frame   85  hexagonal prism: 12 corners, 18 edges, 8 faces (6 quadrilaterals, 2 hexagons)
+      frame   91  cuboid: 8 corners, 12 edges, 6 faces (6 quadrilaterals)
+      saved 99 frames; to watch, open frames/flipbook.html
+
+      """
+  })
+}
+
+test "names each shape of a 16-cell that passes face first" with scenarios {
+  with_tool(() => {
+    expect printed_by("16-cell --do 'aim face; pass over 4' -n") == """
+      16-cell: 8 corners, 24 edges, 32 faces, 16 cells
+      frame    1  nothing
+      frame    2  flat triangle: 3 corners, 3 edges, 1 face
+      frame    3  cuboctahedron: 12 corners, 24 edges, 14 faces (8 triangles, 6 quadrilaterals)
+      frame    4  irregular dodecahedron: 8 corners, 18 edges, 12 faces (12 triangles)
+      frame    5  cuboctahedron: 12 corners, 24 edges, 14 faces (8 triangles, 6 quadrilaterals)
+      frame    6  flat triangle: 3 corners, 3 edges, 1 face
+      frame    7  nothing
+
+      """
+  })
+}
+
 test "a comment ends at a lone CR" with scenarios {
   with_tool(() => {
     write_file("steps.txt", "# corner first\raim corner\rpass over 8\r")
@@ -98,6 +138,17 @@ test "a mistake is explained" with scenarios {
   })
 }
 
+test "a mistake makes no folder" with scenarios {
+  (arguments, message) =
+    each(("--script crlf.txt", "line 4"), ("3x1001", "3x1001"), ("--radius 40", "--net"))
+  with_tool(() => {
+    write_file("crlf.txt", "hold 1\r\n# a comment\r\n\r\nturn xy 10; turn xq 5\r\n")
+    result = run_command(arguments)
+    expect result.exit_code == 2 and result.stdout == "" and result.stderr.contains(message)
+    expect not has_folder("frames")
+  })
+}
+
 // Each way to give a script, with its option's full name.
 fn script_option() -> (Text, Text) {
   each(
@@ -126,6 +177,25 @@ test "other options may be repeated, and the last one counts" with scenarios {
   with_tool(() => {
     expect run_command("-n -n --do 'hold 1'").exit_code == 0
     expect run_command("-o one -o two --do 'hold 1'").stdout.ends_with("open two/flipbook.html\n")
+  })
+}
+
+fn has_folder(path: Str) -> Bool {
+  var is_there = false
+  scenarios.main_host().edit_disk(disk => { is_there = disk.folders.has(path) })
+  is_there
+}
+
+test "only the last folder that's given is made" with scenarios {
+  with_tool(() => {
+    expect printed_by("5-cell --do 'hold 2' --out one --out two") == """
+      5-cell: 5 corners, 10 edges, 10 faces, 5 cells
+      frame    1  tetrahedron: 4 corners, 6 edges, 4 faces (4 triangles)
+      saved 2 frames; to watch, open two/flipbook.html
+
+      """
+    expect read_file("two/frame-00002.svg") is not none
+    expect has_folder("two") and not has_folder("one") and not has_folder("frames")
   })
 }
 
@@ -478,6 +548,27 @@ test "all takes the middle frame of each solid shape, or the earlier of two" wit
   })
 }
 
+test "all gives a net for each prism of a tesseract that passes edge first" with scenarios {
+  with_tool(() => {
+    expect printed_by("tesseract --do 'aim edge; pass over 6' --net all") == """
+      tesseract: 16 corners, 32 edges, 24 faces, 8 cells
+      frame    1  nothing
+      frame    2  line segment: 2 corners, 1 edge, 0 faces
+      frame    3  triangular prism: 6 corners, 9 edges, 5 faces (2 triangles, 3 quadrilaterals)
+      frame    5  hexagonal prism: 12 corners, 18 edges, 8 faces (6 quadrilaterals, 2 hexagons)
+      frame    6  triangular prism: 6 corners, 9 edges, 5 faces (2 triangles, 3 quadrilaterals)
+      frame    8  line segment: 2 corners, 1 edge, 0 faces
+      frame    9  nothing
+      net      3  triangular prism: edges 35.4 to 50.0 mm, volume 27.1 ml
+      net      5  hexagonal prism: edges 35.4 to 50.0 mm, volume 162.4 ml
+      net      6  triangular prism: edges 50.0 to 70.7 mm, volume 108.3 ml
+      saved 9 frames; to watch, open frames/flipbook.html
+      saved 3 nets; to print, open frames/nets.html
+
+      """
+  })
+}
+
 test "the last shape lasts until the film ends" with scenarios {
   (count, middle) = each((1, 1), (2, 1), (3, 2), (4, 2), (5, 3))
   source = "turn xw 20 and turn yz 35 and turn yw 50; travel to 0.2; hold {count}"
@@ -782,6 +873,36 @@ test "a slice that's a cube for only some of its frames is a cuboid in them all"
     "hold 1; turn xw 30 over 1; turn xw -30 over 1",
   )
   with_tool(() => expect shape_names("--do '{source}'") == ["cuboid"])
+}
+
+test "a cube that stretches is a cuboid everywhere, and a later one is still a cube"
+    with scenarios {
+  source = "hold 2; turn xw 30 over 2; travel to 2 over 1; turn xw -30; travel to 0; hold 2"
+  with_tool(() => {
+    expect printed_by("tesseract --do '{source}' --net 1,4,7") == """
+      tesseract: 16 corners, 32 edges, 24 faces, 8 cells
+      frame    1  cuboid: 8 corners, 12 edges, 6 faces (6 quadrilaterals)
+      frame    5  nothing
+      frame    6  cube: 8 corners, 12 edges, 6 faces (6 quadrilaterals)
+      net      1  cuboid: edges 50.0 to 50.0 mm, volume 125.0 ml
+      net      4  cuboid: edges 50.0 to 57.7 mm, volume 144.3 ml
+      net      7  cube: edges 50.0 to 50.0 mm, volume 125.0 ml
+      saved 7 frames; to watch, open frames/flipbook.html
+      saved 3 nets; to print, open frames/nets.html
+
+      """
+    for at, name in ["cuboid", "cuboid", "cuboid", "cuboid", "nothing", "cube", "cube"] {
+      svg = read_file("frames/{frames.file_name(at + 1)}") else panic("the frame is saved")
+      expect svg.contains("<title>{name}") and svg.contains(">{name}<")
+    }
+
+    page = read_file("frames/flipbook.html") else panic("the flipbook is saved")
+    expect page.contains("<button value='1'>cuboid: ") and page.contains("<button value='6'>cube: ")
+    sheets = read_file("frames/nets.html") else panic("the nets are saved")
+    for heading in ["1 · cuboid", "4 · cuboid", "7 · cube"] {
+      expect sheets.contains(" frame {heading}<")
+    }
+  })
 }
 
 // What the tesseract's slice is in one frame.

@@ -1,6 +1,7 @@
 // Counts a slice's parts, and names its shape. The name comes from the counts alone, so that the
 // caption can't change while a slice only grows, shrinks or leans. Counts can't tell a cube from
-// other cuboids, so the caller says which it is.
+// other cuboids, so only a Caption, which says which it is, has a name.
+import ./cube
 import ./shell { Shell }
 import ./slice { Slice }
 
@@ -42,7 +43,8 @@ pub proof fn caption_follows_the_counts(a: Shell, b: Shell, is_cube: Bool) {
   }
 
   claim of(:solid(a)) == of(:solid(b))
-  claim of(:solid(a)).caption(is_cube) == of(:solid(b)).caption(is_cube)
+  claim Caption { census: of(:solid(a)), is_cube }.line()
+    == Caption { census: of(:solid(b)), is_cube }.line()
 }
 
 pub fn Census.is_solid(self) -> Bool { @face_sides.size > 1 }
@@ -61,22 +63,31 @@ pub fn Census.face_list(self) -> Text {
   labels.join(", ")
 }
 
-pub fn Census.caption(self, is_cube: Bool = false) -> Text {
-  if @corners == 0 { return @name() }
-  "{@name(is_cube)}: {@totals()}" + if @is_solid() { " ({@face_list()})" } else { "" }
-}
-
 pub fn Census.totals(self) -> Text {
   corners = @corners.with_noun("corner", "corners")
   edges = @edges.with_noun("edge", "edges")
   "{corners}, {edges}, {@face_sides.size.with_noun("face", "faces")}"
 }
 
-pub fn Census.name(self, is_cube: Bool = false) -> Text {
-  match @face_sides {
-    [] => ["nothing", "point", "line segment"][@corners]
+// What's said of a slice. `is_cube` says whether it's called a cube, and not just a cuboid.
+pub data Caption { census: Census, is_cube: Bool }
+
+// Returns the caption of a slice by itself. In a film, the frames around a cube can make it a
+// cuboid.
+pub fn Caption.of(cut: Slice) -> Caption { Caption { census: of(cut), is_cube: cube.is_cube(cut) } }
+
+// Returns the name with the counts, as they're printed.
+pub fn Caption.line(self) -> Text {
+  if @census.corners == 0 { return @name() }
+  faces = if @census.is_solid() { " ({@census.face_list()})" } else { "" }
+  "{@name()}: {@census.totals()}{faces}"
+}
+
+pub fn Caption.name(self) -> Text {
+  match @census.face_sides {
+    [] => ["nothing", "point", "line segment"][@census.corners]
     [sides] => "flat {polygon_name(sides)}"
-    else => solid_name(@face_types(), is_cube)
+    else => solid_name(@census.face_types(), @is_cube)
   }
 }
 

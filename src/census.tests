@@ -2,18 +2,21 @@ import ./captions
 import ./pose { Part, Pose }
 import ./solids
 
-fn census_at(name: Str, part: Part, position: F64) -> Census {
+// Returns the caption that the counts alone give, which never says cube.
+pub fn by_counts(census: Census) -> Caption { Caption { census, is_cube: false } }
+
+fn caption_at(name: Str, part: Part, position: F64) -> Caption {
   solid = (solids.parse(name) else panic("the name is known")).build()
-  of(slice.cut(solid, Pose().aimed(solid, part).moved_to(position)))
+  by_counts(of(slice.cut(solid, Pose().aimed(solid, part).moved_to(position))))
 }
 
-expect census_at("tesseract", :corner, -2).caption() == "nothing"
-expect census_at("tesseract", :corner, -1).caption() == "point: 1 corner, 0 edges, 0 faces"
+expect caption_at("tesseract", :corner, -2).line() == "nothing"
+expect caption_at("tesseract", :corner, -1).line() == "point: 1 corner, 0 edges, 0 faces"
 
-expect census_at("16-cell", :face, F64(1.0 / 3).sqrt()).caption()
+expect caption_at("16-cell", :face, F64(1.0 / 3).sqrt()).line()
   == "flat triangle: 3 corners, 3 edges, 1 face"
 
-expect census_at("tesseract", :corner, 0.2).caption()
+expect caption_at("tesseract", :corner, 0.2).line()
   == "truncated tetrahedron: 12 corners, 18 edges, 8 faces (4 triangles, 4 hexagons)"
 
 test "well-known slices get their usual names" {
@@ -33,13 +36,13 @@ test "well-known slices get their usual names" {
     ("600-cell", Part.corner, 0.0, "80-faced solid"),
     ("3x30", Part.cell, 0.0, "30-gonal prism"),
   )
-  expect census_at(solid, part, position).name() == expected
+  expect caption_at(solid, part, position).name() == expected
 }
 
-expect Census { corners: 5, edges: 8, face_sides: [3, 3, 3, 3, 4] }.name()
+expect by_counts(Census { corners: 5, edges: 8, face_sides: [3, 3, 3, 3, 4] }).name()
   == "quadrilateral pyramid"
 
-expect Census { corners: 8, edges: 12, face_sides: [3, 3, 4, 4, 5, 5] }.name()
+expect by_counts(Census { corners: 8, edges: 12, face_sides: [3, 3, 4, 4, 5, 5] }).name()
   == "irregular hexahedron"
 
 test "famous counts get their names" {
@@ -57,13 +60,13 @@ test "famous counts get their names" {
     ("20 quadrilaterals", "irregular icosahedron"),
     ("22 triangles", "22-faced solid"),
   )
-  expect with_faces(captions.read_face_types(face_types)).name() == expected
+  expect by_counts(with_faces(captions.read_face_types(face_types))).name() == expected
 }
 
 // A name of one word that ends in "hedron" promises a well-known solid, so it has to have its
 // faces.
 fn expect_honest_name(census: Census) {
-  name = census.name()
+  name = by_counts(census).name()
   if name.contains(" ") or not name.ends_with("hedron") { return }
   expect (name[..], census.face_list()[..]) is ("tetrahedron", "4 triangles")
     | ("octahedron", "8 triangles")
@@ -96,7 +99,8 @@ test "different counts never share a caption" (a: Faces, b: Faces) {
     Census { corners: max(4, edges + 2 - faces.size), edges, face_sides: face_sides.sorted() }
   })
 
-  expect (censuses[0] == censuses[1]) == (censuses[0].caption() == censuses[1].caption())
+  expect (censuses[0] == censuses[1])
+    == (by_counts(censuses[0]).line() == by_counts(censuses[1]).line())
 }
 
 // A slanted cut of a prism on the largest polygon has two sides more than it.
@@ -108,7 +112,9 @@ test "a caption gives back its counts, for every kind of face" {
     flat = Census { corners: sides, edges: sides, face_sides: [sides] }
     prism = with_faces(List.filled(sides, 4) + [sides, sides])
     pyramid = with_faces(List.filled(sides, 3) + [sides])
-    for census in [flat, prism, pyramid] { expect captions.read_counts(census.caption()) == census }
+    for census in [flat, prism, pyramid] {
+      expect captions.read_counts(by_counts(census).line()) == census
+    }
   }
 }
 
@@ -118,5 +124,5 @@ type FaceTypes = List<(Count, AnySides)> where 2 <= it.size <= 12
 
 test "a caption gives back its counts, for any mix of faces" (face_types: FaceTypes) {
   census = with_faces(face_types.flat_map(((count, sides)) => List.filled(count, Int(sides))))
-  expect captions.read_counts(census.caption()) == census
+  expect captions.read_counts(by_counts(census).line()) == census
 }

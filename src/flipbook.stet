@@ -13,7 +13,7 @@ pub fn page(title: Str, story: Story) -> Text {
   for chapter in story.chapters {
     number = chapter.first_frame
     chapters.push(
-      "<li value='{number}'><button value='{number}'>{chapter.caption()}</button></li>\n"
+      "<li value='{number}'><button value='{number}'>{chapter.caption.line()}</button></li>\n"
     )
   }
 

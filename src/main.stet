@@ -3,7 +3,7 @@ import cli
 import io
 import system
 import ./budget { TooBig, TooManyFaces }
-import ./census
+import ./census { Caption }
 import ./cube
 import ./flipbook
 import ./frames
@@ -154,7 +154,7 @@ fn film(title: Str, solid: Polytope, steps: [Step], nets: Nets, out: Path?) {
 
     cut = slice.cut(solid, pose)
     story.add_frame(cut)
-    (number, chapter) = (story.frame_count, story.current())
+    (number, caption) = (story.frame_count, story.current())
     if nets.faces_by_frame.has(number) {
       :solid(shell) = cut else panic("only a solid slice is chosen for a net")
       sizes[number] = measure.summary(shell, nets.radius)
@@ -162,7 +162,7 @@ fn film(title: Str, solid: Polytope, steps: [Step], nets: Nets, out: Path?) {
     }
 
     // A cube may yet stretch, and then all of its chapter is a cuboid. So it waits for its name.
-    if chapter.is_cube {
+    if caption.is_cube {
       if out is not none { waiting[number] = pose }
       return
     }
@@ -171,7 +171,7 @@ fn film(title: Str, solid: Polytope, steps: [Step], nets: Nets, out: Path?) {
     if out is some(folder) {
       save_waiting(folder, title, solid, story, waiting)
       waiting.clear()
-      frame = Frame { title, number, pose, slice: cut, census: chapter.census, is_cube: false }
+      frame = Frame { title, number, pose, slice: cut, caption }
       frames.save(folder, number, picture.draw(solid, frame))
     }
   })
@@ -179,12 +179,12 @@ fn film(title: Str, solid: Polytope, steps: [Step], nets: Nets, out: Path?) {
   print_chapters(story, edit printed)
   if out is some(folder) { save_waiting(folder, title, solid, story, waiting) }
   for number, size in sizes {
-    Console.print("net   {"{number}".pad_start(4)}  {story.chapter_of(number).name()}: {size}")
+    Console.print("net   {"{number}".pad_start(4)}  {story.caption_of(number).name()}: {size}")
   }
 
   if out is some(folder) {
     models =
-      shells.map((frame, shell) => Model { frame, name: story.chapter_of(frame).name(), shell })
+      shells.map((frame, shell) => Model { frame, name: story.caption_of(frame).name(), shell })
     save_pages(folder, title, story, models, nets.radius)
   }
 }
@@ -192,7 +192,7 @@ fn film(title: Str, solid: Polytope, steps: [Step], nets: Nets, out: Path?) {
 // Prints the chapters that haven't been printed yet.
 fn print_chapters(story: Story, edit printed: Size) {
   for chapter in story.chapters[printed..] {
-    Console.print("frame {"{chapter.first_frame}".pad_start(4)}  {chapter.caption()}")
+    Console.print("frame {"{chapter.first_frame}".pad_start(4)}  {chapter.caption.line()}")
   }
 
   printed = story.chapters.size
@@ -205,8 +205,8 @@ fn save_waiting(folder: Path, title: Str, solid: Polytope, story: Story, waiting
 
   for number, pose in waiting {
     cut = slice.cut(solid, pose)
-    is_cube = story.chapter_of(number).is_cube
-    frame = Frame { title, number, pose, slice: cut, census: census.of(cut), is_cube }
+    caption = Caption { census: census.of(cut), is_cube: story.caption_of(number).is_cube }
+    frame = Frame { title, number, pose, slice: cut, caption }
     frames.save(folder, number, picture.draw(solid, frame))
   }
 }

@@ -329,8 +329,7 @@ test "each saved frame is the drawing of the script's pose for it" with scenario
       number: drawings.size + 1,
       pose,
       slice: cut,
-      census: census.of(cut),
-      is_cube: false,
+      caption: Caption { census: census.of(cut), is_cube: false },
     }
 
     drawings.push(picture.draw(solid, frame))
@@ -642,7 +641,7 @@ test "each saved net is of its own frame's slice, at the run's scale" with scena
   timeline.play(solid, script.parse(source), pose => cuts.push(slice.cut(solid, pose)))
   models = [2, 3, 5].map(frame => {
     :solid(shell) = cuts[frame - 1] else panic("the slice is solid")
-    Model { frame, name: census.of(cuts[frame - 1]).name(), shell }
+    Model { frame, name: Caption.of(cuts[frame - 1]).name(), shell }
   })
 
   (option, radius) = each(("", 50), ("--radius 33", 33))
@@ -964,8 +963,7 @@ test "a frame that waited for its name is still drawn in its own pose" with scen
         number,
         pose,
         slice: cut,
-        census: census.of(cut),
-        is_cube,
+        caption: Caption { census: census.of(cut), is_cube },
       }
 
       expect read_file("frames/{frames.file_name(number)}") == picture.draw(solid, frame)

@@ -1,6 +1,6 @@
 // Draws one frame as SVG: the shadow on the left, the slice on the right and the caption below.
 import markup
-import ./census { Census }
+import ./census { Caption }
 import ./cube
 import ./palette
 import ./polytope { Polytope }
@@ -9,8 +9,7 @@ import ./sketch { Line, Patch, Sketch, Spot }
 import ./slice { Slice }
 import ./strokes { Pixel }
 
-// `is_cube` says whether the slice is called a cube.
-pub data Frame { title: Text, number: Int, pose: Pose, slice: Slice, census: Census, is_cube: Bool }
+pub data Frame { title: Text, number: Int, pose: Pose, slice: Slice, caption: Caption }
 
 // Where a sketch goes on the page, with its scale in pixels for each radius of the solid.
 data Panel { x: F64, y: F64, scale: F64 }
@@ -35,15 +34,15 @@ const dash: F64 = 5
 pub fn draw(solid: Polytope, frame: Frame) -> Text {
   // No frame is drawn with another frame's slice or counts.
   proved require identical(frame.slice, slice.cut(solid, frame.pose))
-  proved require frame.census == census.of(frame.slice)
+  proved require frame.caption.census == census.of(frame.slice)
 
   // Nor is any called a cube unless it is one.
-  proved require if frame.is_cube { cube.is_cube(frame.slice) }
+  proved require if frame.caption.is_cube { cube.is_cube(frame.slice) }
 
   cut = sketch.of_slice(solid, frame.pose, frame.slice)
   svg: Html = """
     <svg xmlns="http://www.w3.org/2000/svg" width="1200" height="760" viewBox="0 0 1200 760" font-family="Helvetica, Arial, sans-serif" fill="#1f2637" stroke-linejoin="round" stroke-linecap="round">
-    <title>{frame.census.caption(frame.is_cube)}</title>
+    <title>{frame.caption.line()}</title>
     <rect width="1200" height="760" fill="#f1ede4"/>
     <text x="24" y="39" font-size="22" font-weight="bold">{frame.title}</text>
     <text x="1176" y="39" font-size="15" text-anchor="end">{solid.summary()} · frame {frame.number}</text>
@@ -53,7 +52,7 @@ pub fn draw(solid: Polytope, frame: Frame) -> Text {
     <g id="slice">{faces(slice_panel, cut.patches)}{wires(slice_panel, cut)}</g>
     {gauge(solid, frame.pose)}
     {swatches(solid, cut.patches)}
-    <g id="caption" text-anchor="middle">{caption(frame.census, frame.is_cube)}</g>
+    <g id="caption" text-anchor="middle">{caption_lines(frame.caption)}</g>
     </svg>
 
     """
@@ -201,9 +200,9 @@ fn swatches(solid: Polytope, patches: [Patch]) -> Html {
     """
 }
 
-fn caption(census: Census, is_cube: Bool) -> Html {
-  name: Html =
-    "<text x='600' y='674' font-size='34' font-weight='bold'>{census.name(is_cube)}</text>"
+fn caption_lines(caption: Caption) -> Html {
+  census = caption.census
+  name: Html = "<text x='600' y='674' font-size='34' font-weight='bold'>{caption.name()}</text>"
   if census.corners == 0 { return name }
   if not census.is_solid() {
     return "{name}<text x='600' y='706' font-size='19'>{census.totals()}</text>"

@@ -1,4 +1,5 @@
 import ./captions
+import ./census { Census }
 import ./optics { Scene }
 import ./polytope { Edge }
 import ./pose { Part, Plane }
@@ -9,14 +10,7 @@ import ./svg { Element, Point }
 
 fn drawn(solid: Polytope, pose: Pose) -> Text {
   cut = slice.cut(solid, pose)
-  draw(solid, Frame {
-    title: "a solid",
-    number: 1,
-    pose,
-    slice: cut,
-    census: census.of(cut),
-    is_cube: cube.is_cube(cut),
-  })
+  draw(solid, Frame { title: "a solid", number: 1, pose, slice: cut, caption: Caption.of(cut) })
 }
 
 fn between(text: Str, start: Str, end: Str) -> Str {

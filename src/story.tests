@@ -22,5 +22,5 @@ test "a chapter is a cube only if each of its frames is" {
   )
   var story = Story()
   for cut in cuts { story.add_frame(cut) }
-  expect [1, 2, 3].map(frame => story.chapter_of(frame).name()).join(" ") == names
+  expect [1, 2, 3].map(frame => story.caption_of(frame).name()).join(" ") == names
 }

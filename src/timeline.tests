@@ -1,4 +1,4 @@
-import ./census
+import ./census { by_counts }
 import ./pose { Plane }
 import ./solids { Solid }
 import ./space { vec4 }
@@ -41,10 +41,10 @@ test "a pass in one frame still shows every shape that a slow journey finds" (tu
   setup = turns.map(((plane, degrees)) => "turn {plane.name} {degrees}; ").join("")
   var seen = Set<Text>()
   play(solid, script.parse("{setup}pass over 1"), pose => {
-    seen.add(census.of(slice.cut(solid, pose)).caption())
+    seen.add(by_counts(census.of(slice.cut(solid, pose))).line())
   })
 
   play(solid, script.parse("{setup}travel to -1.1; travel to 1.1 over 100"), pose => {
-    expect seen.has(census.of(slice.cut(solid, pose)).caption())
+    expect seen.has(by_counts(census.of(slice.cut(solid, pose))).line())
   })
 }

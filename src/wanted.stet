@@ -1,5 +1,5 @@
 // Which of a film's frames get a net.
-import ./census
+import ./census { Caption }
 import ./polytope { Polytope }
 import ./script { Step }
 import ./slice
@@ -47,9 +47,10 @@ fn find_all(solid: Polytope, steps: [Step]) -> Map<Int, Size> {
 
   var found = Map<Int, Size>()
   for at, chapter in story.chapters {
-    if not chapter.census.is_solid() { continue }
+    counts = chapter.caption.census
+    if not counts.is_solid() { continue }
     end = story.chapters.get(at + 1)?.first_frame else (story.frame_count + 1)
-    found[middle(chapter.first_frame, end - 1)] = chapter.census.face_sides.size
+    found[middle(chapter.first_frame, end - 1)] = counts.face_sides.size
   }
 
   found
@@ -68,7 +69,7 @@ fn find_listed(frames: Set<Int>, solid: Polytope, steps: [Step]) -> Map<Int, Siz
     number += 1
     if frames.has(number) {
       cut = slice.cut(solid, pose)
-      :solid(shell) = cut else fail BadNet.not_solid(number, census.of(cut).name())
+      :solid(shell) = cut else fail BadNet.not_solid(number, Caption.of(cut).name())
       found[number] = shell.faces.size
     }
   })

@@ -1,9 +1,7 @@
 // A web page that plays the frames saved beside it, and lists the slice's shapes.
 import markup
-import ./frames
+import ./folder
 import ./story { Story }
-
-pub const file_name = "flipbook.html"
 
 // The page's style and script.
 const player: Html = embed "flipbook.html"
@@ -20,7 +18,7 @@ pub fn page(title: Str, story: Story) -> Text {
   // The script finds the frames by these links, so that their names are spelled in one place.
   var links = List<Html>()
   for number in 1..=story.frame_count {
-    links.push("<a href='./{frames.file_name(number)}'></a>\n")
+    links.push("<a href='./{folder.frame_name(number)}'></a>\n")
   }
 
   // An entry's number hangs in the list's padding, with a dot and a space after it.

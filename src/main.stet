@@ -6,7 +6,7 @@ import ./budget { TooBig, TooManyFaces }
 import ./census { Caption }
 import ./cube
 import ./flipbook
-import ./frames
+import ./folder { Folder }
 import ./measure { Radius }
 import ./picture { Frame }
 import ./polytope { Polytope }
@@ -129,28 +129,28 @@ fn run(options: Options) {
 
   if not options.dry_run { budget.check_nets(nets.faces_by_frame) }
 
-  folder: Path = options.out.last()?.path() else "frames"
-  film(choice.title(), solid, steps, nets, if options.dry_run { none } else { folder })
+  out: Path = options.out.last()?.path() else "frames"
+  film(choice.title(), solid, steps, nets, if options.dry_run { none } else { out })
 }
 
 // Prints each new caption and each net's size, and saves the frames and nets if there's a folder.
 fn film(title: Str, solid: Polytope, steps: [Step], nets: Nets, out: Path?) {
-  claim never uses files except [io.make_folders, take_over, io.save, io.sync]
+  claim never uses files except [io.make_folders, Folder.take_over, io.save, io.sync]
   claim if out is none {
     io.make_folders never called
-      and take_over never called
+      and Folder.take_over never called
       and io.save never called
       and io.sync never called
   }
 
-  if out is some(folder) { io.make_folders(folder) }
+  if out is some(path) { folder.make(path) }
   Console.print("{title}: {solid.summary()}")
-  _lock: io.Lock? = if out is some(folder) { take_over(folder) } else { none }
+  held: Folder? = if out is some(path) { Folder.take_over(path) } else { none }
 
   var story = Story(), printed: Size = 0, waiting = Map<Int, Pose>(), shells = Map<Int, Shell>()
   var sizes = Map<Int, Text>()
   timeline.play(solid, steps, pose => {
-    invariant every _, held in waiting { cube.is_cube(slice.cut(solid, held)) }
+    invariant every _, kept in waiting { cube.is_cube(slice.cut(solid, kept)) }
 
     cut = slice.cut(solid, pose)
     story.add_frame(cut)
@@ -168,21 +168,21 @@ fn film(title: Str, solid: Polytope, steps: [Step], nets: Nets, out: Path?) {
     }
 
     print_chapters(story, edit printed)
-    if out is some(folder) {
+    if held is some(folder) {
       save_waiting(folder, title, solid, story, waiting)
       waiting.clear()
       frame = Frame { title, number, pose, slice: cut, caption }
-      frames.save(folder, number, picture.draw(solid, frame))
+      folder.save_frame(number, picture.draw(solid, frame))
     }
   })
 
   print_chapters(story, edit printed)
-  if out is some(folder) { save_waiting(folder, title, solid, story, waiting) }
+  if held is some(folder) { save_waiting(folder, title, solid, story, waiting) }
   for number, size in sizes {
     Console.print("net   {"{number}".pad_start(4)}  {story.caption_of(number).name()}: {size}")
   }
 
-  if out is some(folder) {
+  if held is some(folder) {
     models =
       shells.map((frame, shell) => Model { frame, name: story.caption_of(frame).name(), shell })
     save_pages(folder, title, story, models, nets.radius)
@@ -200,42 +200,33 @@ fn print_chapters(story: Story, edit printed: Size) {
 
 // Saves frames whose name is now settled. They're cut again, since a pose takes less memory to
 // keep.
-fn save_waiting(folder: Path, title: Str, solid: Polytope, story: Story, waiting: Map<Int, Pose>) {
+fn save_waiting(
+  folder: Folder,
+  title: Str,
+  solid: Polytope,
+  story: Story,
+  waiting: Map<Int, Pose>,
+) {
   proved require every _, pose in waiting { cube.is_cube(slice.cut(solid, pose)) }
 
   for number, pose in waiting {
     cut = slice.cut(solid, pose)
     caption = Caption { census: census.of(cut), is_cube: story.caption_of(number).is_cube }
     frame = Frame { title, number, pose, slice: cut, caption }
-    frames.save(folder, number, picture.draw(solid, frame))
+    folder.save_frame(number, picture.draw(solid, frame))
   }
 }
 
-// The flipbook is saved last, so it's only there once all of the frames and nets are.
-fn save_pages(folder: Path, title: Str, story: Story, models: [Model], radius: Radius) {
-  sheets: Path = "{folder}/{printout.file_name}"
-  if not models.is_empty() {
-    io.sync(folder)  // Or a power cut could bring the last run's frames back, beside these nets.
-    io.save(sheets, printout.page(title, models, radius), durable: false)
-  }
+fn save_pages(folder: Folder, title: Str, story: Story, models: [Model], radius: Radius) {
+  sheets: Text? = if models.is_empty() { none } else { printout.page(title, models, radius) }
+  folder.save_pages(nets: sheets, flipbook: flipbook.page(title, story))
 
-  page: Path = "{folder}/{flipbook.file_name}"
-  io.save(page, flipbook.page(title, story), durable: false)
-  Console.print("saved {story.frame_count.with_noun("frame", "frames")}; to watch, open {page}")
-  if not models.is_empty() {
-    Console.print("saved {models.size.with_noun("net", "nets")}; to print, open {sheets}")
+  frames = story.frame_count.with_noun("frame", "frames")
+  Console.print("saved {frames}; to watch, open {folder.flipbook_path()}")
+  if sheets is not none {
+    nets = models.size.with_noun("net", "nets")
+    Console.print("saved {nets}; to print, open {folder.nets_path()}")
   }
-}
-
-// Waits for any other run to finish with the folder, and clears out the last film. Its files go in
-// the opposite order to the one they're saved in, so that neither page outlasts what it belongs
-// with. The nets' removal is synced, so that a power cut can't bring them back beside new frames.
-fn take_over(folder: Path) -> io.Lock {
-  lock = io.lock("{folder}/")
-  io.remove("{folder}/{flipbook.file_name}", durable: false)
-  io.remove("{folder}/{printout.file_name}")
-  frames.remove_all(folder)
-  lock
 }
 
 fn main() -> u8 {

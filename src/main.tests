@@ -243,7 +243,7 @@ fn AnyStep.source(self) -> Text {
 fn frames_saved(arguments: Str) -> Int {
   expect run_command("-o counted {arguments}").exit_code == 0
   var count = 0
-  while read_file("counted/{frames.file_name(count + 1)}") is not none { count += 1 }
+  while read_file("counted/{folder.frame_name(count + 1)}") is not none { count += 1 }
   count
 }
 
@@ -299,7 +299,7 @@ test "each saved frame has the caption that was last printed" with scenarios {
     var caption = ""
     for number in 1..=11 {
       if corner_first.cut_text(" {number}  ").1 is some(rest) { caption = rest.cut('\n').0 }
-      svg = read_file("frames/{frames.file_name(number)}") else panic("the frame is saved")
+      svg = read_file("frames/{folder.frame_name(number)}") else panic("the frame is saved")
       expect svg.contains("<title>{caption}</title>") and svg.contains(">{caption.cut(':').0}<")
     }
   })
@@ -309,7 +309,7 @@ test "the shadow shows the first touch and the last, in red" with scenarios {
   part = each("corner", "edge")
   with_tool(() => {
     for number in 1..=frames_saved("tesseract --do 'aim {part}; pass over 4'") {
-      svg = read_file("counted/{frames.file_name(number)}") else panic("the frame is saved")
+      svg = read_file("counted/{folder.frame_name(number)}") else panic("the frame is saved")
       shadow = svg.cut_text("id=\"shadow\"").1?.cut_text("id=\"slice\"").0 else ""
       is_touch = svg.contains(">point<") or svg.contains(">line segment<")
       if number == 2 { expect is_touch }
@@ -891,7 +891,7 @@ test "a cube that stretches is a cuboid everywhere, and a later one is still a c
 
       """
     for at, name in ["cuboid", "cuboid", "cuboid", "cuboid", "nothing", "cube", "cube"] {
-      svg = read_file("frames/{frames.file_name(at + 1)}") else panic("the frame is saved")
+      svg = read_file("frames/{folder.frame_name(at + 1)}") else panic("the frame is saved")
       expect svg.contains("<title>{name}") and svg.contains(">{name}<")
     }
 
@@ -938,7 +938,7 @@ test "a frame has one name in the list, its picture, the flipbook and its net" (
       expect printed.contains("frame    {number}  {name}: ") == is_new
       expect page.contains("<button value='{number}'>{name}: ") == is_new
 
-      svg = read_file("frames/{frames.file_name(number)}") else panic("the frame is saved")
+      svg = read_file("frames/{folder.frame_name(number)}") else panic("the frame is saved")
       expect svg.contains("<title>{name}: ") and svg.contains(">{name}<")
       expect printed.contains("net      {number}  {name}: ")
       expect sheets.contains(" frame {number} · {name}<")
@@ -966,7 +966,7 @@ test "a frame that waited for its name is still drawn in its own pose" with scen
         caption: Caption { census: census.of(cut), is_cube },
       }
 
-      expect read_file("frames/{frames.file_name(number)}") == picture.draw(solid, frame)
+      expect read_file("frames/{folder.frame_name(number)}") == picture.draw(solid, frame)
     }
   })
 }

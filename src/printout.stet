@@ -10,8 +10,6 @@ import ./shell { Shell }
 import ./surface { Surface }
 import ./unfold { Net }
 
-pub const file_name = "nets.html"
-
 // A frame's slice, and the name of its shape.
 pub data Model { frame: Int, name: Text, shell: Shell }
 

@@ -3,22 +3,14 @@ import cli
 import io
 import system
 import ./budget { TooBig, TooManyFaces }
-import ./census { Caption }
-import ./cube
-import ./flipbook
 import ./folder { Folder }
+import ./listing
 import ./measure { Radius }
-import ./picture { Frame }
 import ./polytope { Polytope }
-import ./pose { Pose }
-import ./printout { Model }
+import ./recording
 import ./script { Step }
-import ./shell { Shell }
-import ./slice
 import ./solids { Solid }
-import ./story { Story }
-import ./timeline
-import ./wanted { BadNet }
+import ./wanted { BadNet, Nets }
 
 const tour = "aim corner; pass; aim cell; travel to 0; turn xw 90 and turn yw 180 over 48"
 
@@ -59,9 +51,6 @@ Options is cli.Cli {
 }
 
 type BadInput { message: Text }
-
-// The frames that get a net, each with its number of faces.
-data Nets { faces_by_frame: Map<Int, Size>, radius: Radius }
 
 fn choose_solid(name: Str) -> Solid {
   claim if succeeds { solids.parse(name) == result }
@@ -143,89 +132,9 @@ fn film(title: Str, solid: Polytope, steps: [Step], nets: Nets, out: Path?) {
       and io.sync never called
   }
 
-  if out is some(path) { folder.make(path) }
-  Console.print("{title}: {solid.summary()}")
-  held: Folder? = if out is some(path) { Folder.take_over(path) } else { none }
-
-  var story = Story(), printed: Size = 0, waiting = Map<Int, Pose>(), shells = Map<Int, Shell>()
-  var sizes = Map<Int, Text>()
-  timeline.play(solid, steps, pose => {
-    invariant every _, kept in waiting { cube.is_cube(slice.cut(solid, kept)) }
-
-    cut = slice.cut(solid, pose)
-    story.add_frame(cut)
-    (number, caption) = (story.frame_count, story.current())
-    if nets.faces_by_frame.has(number) {
-      :solid(shell) = cut else panic("only a solid slice is chosen for a net")
-      sizes[number] = measure.summary(shell, nets.radius)
-      if out is not none { shells[number] = shell }
-    }
-
-    // A cube may yet stretch, and then all of its chapter is a cuboid. So it waits for its name.
-    if caption.is_cube {
-      if out is not none { waiting[number] = pose }
-      return
-    }
-
-    print_chapters(story, edit printed)
-    if held is some(folder) {
-      save_waiting(folder, title, solid, story, waiting)
-      waiting.clear()
-      frame = Frame { title, number, pose, slice: cut, caption }
-      folder.save_frame(number, picture.draw(solid, frame))
-    }
-  })
-
-  print_chapters(story, edit printed)
-  if held is some(folder) { save_waiting(folder, title, solid, story, waiting) }
-  for number, size in sizes {
-    Console.print("net   {"{number}".pad_start(4)}  {story.caption_of(number).name()}: {size}")
-  }
-
-  if held is some(folder) {
-    models =
-      shells.map((frame, shell) => Model { frame, name: story.caption_of(frame).name(), shell })
-    save_pages(folder, title, story, models, nets.radius)
-  }
-}
-
-// Prints the chapters that haven't been printed yet.
-fn print_chapters(story: Story, edit printed: Size) {
-  for chapter in story.chapters[printed..] {
-    Console.print("frame {"{chapter.first_frame}".pad_start(4)}  {chapter.caption.line()}")
-  }
-
-  printed = story.chapters.size
-}
-
-// Saves frames whose name is now settled. They're cut again, since a pose takes less memory to
-// keep.
-fn save_waiting(
-  folder: Folder,
-  title: Str,
-  solid: Polytope,
-  story: Story,
-  waiting: Map<Int, Pose>,
-) {
-  proved require every _, pose in waiting { cube.is_cube(slice.cut(solid, pose)) }
-
-  for number, pose in waiting {
-    cut = slice.cut(solid, pose)
-    caption = Caption { census: census.of(cut), is_cube: story.caption_of(number).is_cube }
-    frame = Frame { title, number, pose, slice: cut, caption }
-    folder.save_frame(number, picture.draw(solid, frame))
-  }
-}
-
-fn save_pages(folder: Folder, title: Str, story: Story, models: [Model], radius: Radius) {
-  sheets: Text? = if models.is_empty() { none } else { printout.page(title, models, radius) }
-  folder.save_pages(nets: sheets, flipbook: flipbook.page(title, story))
-
-  frames = story.frame_count.with_noun("frame", "frames")
-  Console.print("saved {frames}; to watch, open {folder.flipbook_path()}")
-  if sheets is not none {
-    nets = models.size.with_noun("net", "nets")
-    Console.print("saved {nets}; to print, open {folder.nets_path()}")
+  match out {
+    some(path) => recording.save(title, solid, steps, nets, path)
+    none => listing.print(title, solid, steps, nets)
   }
 }
 

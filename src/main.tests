@@ -1,6 +1,11 @@
 // These tests run the real main on a simulated machine.
 import server/scenarios { CommandResult, check_concurrent, read_file, run_command, write_file }
-import ./pose { Part, Plane }
+import ./census { Caption }
+import ./picture { Frame }
+import ./pose { Part, Plane, Pose }
+import ./printout { Model }
+import ./slice
+import ./timeline
 
 fn with_tool(scene: fn()) {
   files = [("pass.txt", "aim corner\npass over 8\n"), ("bad.txt", "hold 1\nturn xq 5\n")]

@@ -22,6 +22,14 @@ pub fn Story.current(self) -> read Caption {
   @chapters[@chapters.size - 1].caption
 }
 
+// Returns false while the newest frame is a cube. It may yet stretch, and then all of its chapter
+// is a cuboid, so its name has to wait until the counts change or the film ends.
+pub fn Story.is_settled(self) -> Bool {
+  require @chapters.size > 0
+
+  not @current().is_cube
+}
+
 pub fn Story.caption_of(self, frame: Int) -> read Caption {
   require 1 <= frame <= @frame_count
 

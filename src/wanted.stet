@@ -1,8 +1,10 @@
 // Which of a film's frames get a net.
 import ./census { Caption }
+import ./measure { Radius }
 import ./polytope { Polytope }
 import ./script { Step }
-import ./slice
+import ./shell { Shell }
+import ./slice { Slice }
 import ./story { Story }
 import ./timeline
 
@@ -15,6 +17,16 @@ pub fn BadNet.message(self) -> Text {
     :past_end(frame) => "frame {frame} is past the film's end"
     :not_solid(frame, shape) => "the slice in frame {frame} isn't a solid ({shape})"
   }
+}
+
+// The frames that get a net, each with its number of faces.
+pub data Nets { faces_by_frame: Map<Int, Size>, radius: Radius }
+
+// Returns the surface of a frame's slice, if that frame gets a net.
+pub fn Nets.shell_for(self, frame: Int, cut: Slice) -> read Shell? {
+  if not @faces_by_frame.has(frame) { return none }
+  :solid(shell) = cut else panic("only a solid slice is chosen for a net")
+  shell
 }
 
 // Frames are numbered from 1.

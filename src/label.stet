@@ -6,9 +6,6 @@ import ./surface { Half }
 // A half that needs its number, and where it and its face lie.
 pub data Edge { number: Int, half: Half, side: Side, face: Shape }
 
-// A side that isn't joined to another face, or one of its tab's outer sides.
-pub data Cut { half: Half, side: Side }
-
 // A piece's labels, and how it has to lie on its sheet to have room for them.
 pub data Labeled { labels: List<Label>, fit: Fit }
 

@@ -1,6 +1,7 @@
 // Numbers the edges that are cut apart, and finds a place for each number at both of its halves.
 import ./flat { Shape, Side }
-import ./label { Cut, Edge, Label, Labeled }
+import ./label { Edge, Label, Labeled }
+import ./outline { Line, Outline }
 import ./pointers
 import ./surface { Half, Surface }
 import ./unfold { Net, Piece }
@@ -31,35 +32,23 @@ const fallbacks: List<(Ground, F64)> = [
 ]
 
 // Returns the labels of each piece. An edge has a number if it has a tab.
-pub fn of(surface: Surface, net: Net) -> List<Labeled> {
+pub fn of(surface: Surface, net: Net, outlines: [Outline]) -> List<Labeled> {
   var numbers = Map<Half, Int>()
   for index, half in net.pieces.flat_map(piece => piece.tabs.keys()) {
     numbers[half] = index + 1
     numbers[surface.twin(half)] = index + 1
   }
 
-  net.pieces.map(piece => of_piece(surface, piece, numbers, cuts_of(surface, net, piece)))
-}
-
-fn cuts_of(surface: Surface, net: Net, piece: Piece) -> List<Cut> {
-  var cuts = List<Cut>()
-  for face, shape in piece.faces {
-    for half in surface.halves_of(face) {
-      if not net.folds.has(half) { cuts.push(Cut { half, side: shape.side(half.side) }) }
-    }
-  }
-
-  for half, tab in piece.tabs {
-    cuts.extend(tab.sides()[1..].map(side => Cut { half, side }))
-  }
-
-  cuts
+  List.filled_by(
+    net.pieces.size,
+    at => of_piece(surface, net.pieces[at], numbers, outlines[at].borders()),
+  )
 }
 
 // All of the numbers get a try at one kind of place before any goes on to the next, so that none
 // loses its own face to another that has spilled over.
-fn of_piece(surface: Surface, piece: Piece, numbers: Map<Half, Int>, cuts: [Cut]) -> Labeled {
-  lines = cuts.map(cut => cut.side.line())
+fn of_piece(surface: Surface, piece: Piece, numbers: Map<Half, Int>, borders: [Line]) -> Labeled {
+  lines = borders.map(border => border.side.line())
   var labels = List<Label>(), waiting = List<Edge>()
   for face, shape in piece.faces {
     wanted = surface.halves_of(face).filter_map(half => {
@@ -74,14 +63,14 @@ fn of_piece(surface: Surface, piece: Piece, numbers: Map<Half, Int>, cuts: [Cut]
 
   for (ground, size) in fallbacks {
     for edge in replace(edit waiting, []) {
-      match stand(edge, ground, size, piece, cuts, labels) {
+      match stand(edge, ground, size, piece, borders, labels) {
         some(found) => labels.push(found)
         none => waiting.push(edge)
       }
     }
   }
 
-  pointers.add(labels, waiting, piece, cuts)
+  pointers.add(labels, waiting, piece, borders)
 }
 
 data Arrangement { labels: List<Label> = [], left_out: List<Edge> }
@@ -145,11 +134,11 @@ fn stand(
   ground: Ground,
   size: F64,
   piece: Piece,
-  cuts: [Cut],
+  borders: [Line],
   others: [Label],
 ) -> Label? {
   around = edge.side.widened(3 * size)
-  near = cuts.filter(cut => cut.side.line().overlaps(around))
+  near = borders.filter(border => border.side.line().overlaps(around))
   stops = all_along(edge.side)
   match ground {
     :tab => {
@@ -160,14 +149,15 @@ fn stand(
         tab.side(0),
         stops,
         tab,
-        near.map(cut => cut.side.line()),
+        near.map(border => border.side.line()),
         others,
       )
     }
     :neighbors => {
-      // If no other cut enters the clearing, it's all on this piece's faces. They're widened, since
-      // the far side of a sliver can be within rounding error of the edge.
-      walls = near.filter(cut => cut.half != edge.half).map(cut => cut.side.widened(0.001))
+      // If no other border enters the clearing, it's all on this piece's faces. They're widened,
+      // since the far side of a sliver can be within rounding error of the edge.
+      walls =
+        near.filter(border => border.half != edge.half).map(border => border.side.widened(0.001))
       found = try first_clear(edge.number, size, edge.side, stops, none, walls, others)
       Label { ..found, needs_backing: true }
     }

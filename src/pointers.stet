@@ -1,6 +1,7 @@
 // Finds clear places for the numbers that can't stand on their edges, with a pointer from each.
 import ./flat { Point, Side }
-import ./label { Cut, Edge, Label, Labeled, Pointer }
+import ./label { Edge, Label, Labeled, Pointer }
+import ./outline { Line }
 import ./packing
 import ./spots { Spots }
 import ./unfold { Piece }
@@ -27,15 +28,15 @@ const hiding_cost: F64 = 1000
 const shortlist = 200
 
 // Returns a piece's labels: those that stand on their edges, and one for each of the other edges.
-pub fn add(standing: [Label], edges: [Edge], piece: Piece, cuts: [Cut]) -> Labeled {
+pub fn add(standing: [Label], edges: [Edge], piece: Piece, borders: [Line]) -> Labeled {
   for plan in Plan.all {
-    if follow(plan, standing, edges, piece, cuts) is some(labeled) { return labeled }
+    if follow(plan, standing, edges, piece, borders) is some(labeled) { return labeled }
   }
 
   panic("the last plan has room for every number")
 }
 
-fn follow(plan: Plan, standing: [Label], edges: [Edge], piece: Piece, cuts: [Cut]) -> Labeled? {
+fn follow(plan: Plan, standing: [Label], edges: [Edge], piece: Piece, borders: [Line]) -> Labeled? {
   fit = packing.fit_of(piece, plan.spare)
   var labels = copy standing
   highest = edges.map(edge => edge.number).max() else return Labeled { labels, fit }
@@ -46,7 +47,7 @@ fn follow(plan: Plan, standing: [Label], edges: [Edge], piece: Piece, cuts: [Cut
 
   var drawn = List<Side>()
   for edge in edges {
-    found = try cheapest(edge, spots, cuts, drawn, labels)
+    found = try cheapest(edge, spots, borders, drawn, labels)
     spots.block(found.box)
     for side in found.pointer?.sides() else [] {
       if plan.keeps_off_pointers { spots.block(side.widened(berth)) }
@@ -65,8 +66,8 @@ fn follow(plan: Plan, standing: [Label], edges: [Edge], piece: Piece, cuts: [Cut
 }
 
 // `drawn` has the sides of the earlier pointers. Returns none if there are no spots left.
-fn cheapest(edge: Edge, spots: Spots, cuts: [Cut], drawn: [Side], others: [Label]) -> Label? {
-  ends = ends_on(edge, cuts, drawn, others)
+fn cheapest(edge: Edge, spots: Spots, borders: [Line], drawn: [Side], others: [Label]) -> Label? {
+  ends = ends_on(edge, borders, drawn, others)
   var nearest = spots.free.map((spot, clearing) => {
     middle = clearing.low.mix(clearing.high, 0.5)
     end = ends.min_by(end => end.cost_from(middle)) else panic("an edge has a middle")
@@ -74,7 +75,7 @@ fn cheapest(edge: Edge, spots: Spots, cuts: [Cut], drawn: [Side], others: [Label
   })
 
   nearest.sort_by(choice => choice.2)
-  lines = cuts.map(cut => cut.side) + drawn
+  lines = borders.map(border => border.side) + drawn
   var best: Label? = none, least = F64.infinity()
   for (spot, end, cost_so_far) in nearest.first_items(shortlist) {
     if cost_so_far >= least { break }
@@ -101,9 +102,9 @@ data End { elbow: Point, tip: Point, cost: F64 }
 fn End.cost_from(self, start: Point) -> F64 { @cost + (start - @elbow).length() }
 
 // A tip keeps a millimeter from the edge's ends, where it could seem to mean the next edge.
-fn ends_on(edge: Edge, cuts: [Cut], drawn: [Side], others: [Label]) -> List<End> {
+fn ends_on(edge: Edge, borders: [Line], drawn: [Side], others: [Label]) -> List<End> {
   (side, length) = (edge.side, edge.side.length())
-  lines = cuts.filter(cut => cut.half != edge.half).map(cut => cut.side.line())
+  lines = borders.filter(border => border.half != edge.half).map(border => border.side.line())
   pointers = drawn.map(stretch => stretch.line())
   side.stops((length - 2.1) / 10, 1).map(along => {
     strips = [stub, 1, 0.5, 0.25].map(depth => side.strip(along - 0.5, along + 0.5, -depth, -0.001))

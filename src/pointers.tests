@@ -12,7 +12,7 @@ test "a plan for a comb keeps its numbers apart and on the piece's plot, and poi
     edges.push(Edge { number: 970 + at, half: Half { face: at, side: 0 }, side, face })
   }
 
-  cuts = edges.map(edge => Cut { half: edge.half, side: edge.side })
+  cuts = edges.map(edge => Line { kind: :rim, half: edge.half, side: edge.side })
   done = follow(each(Plan.roomy, Plan.cramped), [], edges, piece, cuts) else panic("there's room")
   expect done.labels.map(placed => placed.number) == edges.map(edge => edge.number)
   for at, placed in done.labels {

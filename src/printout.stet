@@ -4,11 +4,12 @@ import ./flat { Point, Shape, Side }
 import ./label { Dot, Label, Pointer }
 import ./labels
 import ./measure { Radius }
+import ./outline { Outline }
 import ./packing { Placement }
 import ./palette
 import ./shell { Shell }
-import ./surface { Surface }
-import ./unfold { Net }
+import ./surface { Half, Surface }
+import ./unfold { Piece }
 
 // A frame's slice, and the name of its shape.
 pub data Model { frame: Int, name: Text, shell: Shell }
@@ -35,12 +36,21 @@ pub fn page(title: Str, models: [Model], radius: Radius) -> Text {
 fn sheets(title: Str, model: Model, radius: Radius) -> List<Html> {
   surface = Surface(model.shell, radius)
   net = unfold.of(surface, packing.room)
-  labeled = labels.of(surface, net)
+  outlines = net.pieces.map(piece => Outline(surface, net, piece))
+  labeled = labels.of(surface, net, outlines)
   packed = packing.pack(labeled.map(numbered => numbered.fit))
   (width, height) = (packing.sheet.x, packing.sheet.y)
   var drawn = List<Html>()
   for index, placements in packed {
-    pieces = placements.map(at => piece(model.shell, surface, net, labeled[at.piece].labels, at))
+    pieces = placements.map(
+      at => piece(
+        model.shell,
+        net.pieces[at.piece],
+        outlines[at.piece],
+        labeled[at.piece].labels,
+        at,
+      )
+    )
     has_pointers =
       placements.any(at => labeled[at.piece].labels.any(label => label.pointer is not none))
     reminder: Html = if has_pointers {
@@ -64,25 +74,23 @@ fn sheets(title: Str, model: Model, radius: Radius) -> List<Html> {
   drawn
 }
 
-fn piece(shell: Shell, surface: Surface, net: Net, numbers: [Label], placement: Placement) -> Html {
-  var fills = List<Html>(), folds = List<Side>(), cuts = List<Side>()
-  laid = net.pieces[placement.piece]
+fn piece(
+  shell: Shell,
+  laid: Piece,
+  outline: Outline,
+  numbers: [Label],
+  placement: Placement,
+) -> Html {
+  var fills = List<Html>()
   for face, shape in laid.faces {
     cell = shell.faces[face].cell
     fills.push(
-      "<polygon class='face' data-cell='{cell}' points='{outline(placement, shape)}' fill='{palette.of_cell(cell)}'/>\n"
+      "<polygon class='face' data-cell='{cell}' points='{points(placement, shape)}' fill='{palette.of_cell(cell)}'/>\n"
     )
 
-    for half in surface.halves_of(face) {
-      if laid.tabs.get(half) is some(tab) {
-        fills.push("<polygon class='tab' points='{outline(placement, tab)}' fill='#eeeeee'/>\n")
-        folds.push(tab.side(0))
-        for side in 1..tab.corners.size { cuts.push(tab.side(side)) }
-      } else if not net.folds.has(half) {
-        cuts.push(shape.side(half.side))
-      } else if face < surface.twin(half).face {
-        folds.push(shape.side(half.side))
-      }
+    for side in 0..shape.corners.size {
+      tab = laid.tabs.get(Half { face, side }) else continue
+      fills.push("<polygon class='tab' points='{points(placement, tab)}' fill='#eeeeee'/>\n")
     }
   }
 
@@ -90,8 +98,8 @@ fn piece(shell: Shell, surface: Surface, net: Net, numbers: [Label], placement: 
   arrows = numbers.filter_map(label => arrow(placement, try label.pointer))
   """
     <g data-piece="{placement.piece + 1}">
-    {fills}<path class="fold" d="{path(placement, folds)}" fill="none" stroke="black" stroke-width="0.12"/>
-    <path class="cut" d="{path(placement, cuts)}" fill="none" stroke="black" stroke-width="0.45"/>
+    {fills}<path class="fold" d="{path(placement, outline.folds())}" fill="none" stroke="black" stroke-width="0.12"/>
+    <path class="cut" d="{path(placement, outline.cuts())}" fill="none" stroke="black" stroke-width="0.45"/>
     {arrows}<g class="number" text-anchor="middle">{numbers.map(label => number(placement, label))}</g>
     </g>
 
@@ -105,7 +113,7 @@ fn number(placement: Placement, label: Label) -> Html {
   after: Html = label.dot.map(spot => dot(placement, spot)) else ""
   digits: Html = "<text x='{x}' y='{y}' font-size='{label.size}' transform='rotate({degrees} {x} {y})'>{label.number}</text>{after}\n"
   backing: Html = if label.needs_backing {
-    "<polygon class='backing' points='{outline(placement, label.box)}' fill='white'/>\n"
+    "<polygon class='backing' points='{points(placement, label.box)}' fill='white'/>\n"
   } else {
     ""
   }
@@ -125,12 +133,12 @@ fn arrow(placement: Placement, pointer: Pointer) -> Html {
   head = Shape([pointer.tip, back.at(1, -0.3), back.at(1, 0.3)])
   """
     <path class="pointer" d="{path(placement, pointer.sides())}" fill="none" stroke="{pointer_color}" stroke-width="0.25" stroke-dasharray="0.01 0.45"/>
-    <polygon class="arrow" points="{outline(placement, head)}" fill="{pointer_color}"/>
+    <polygon class="arrow" points="{points(placement, head)}" fill="{pointer_color}"/>
 
     """
 }
 
-fn outline(placement: Placement, shape: Shape) -> Text {
+fn points(placement: Placement, shape: Shape) -> Text {
   shape.corners.map(corner => coordinates(placement, corner)).join(" ")
 }
 

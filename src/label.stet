@@ -1,13 +1,9 @@
 // A number on a net, the paper that it needs, and the lines that it has to keep clear of.
-import ./extent { Fit }
 import ./flat { Point, Shape, Side }
 import ./surface { Half }
 
 // A half that needs its number, and where it and its face lie.
 pub data Edge { number: Int, half: Half, side: Side, face: Shape }
-
-// A piece's labels, and how it has to lie on its sheet to have room for them.
-pub data Labeled { labels: List<Label>, fit: Fit }
 
 // A number is this far above its edge, and is no nearer to any other line that's cut.
 const gap: F64 = 0.45

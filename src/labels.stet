@@ -1,8 +1,7 @@
 // Numbers the edges that are cut apart, and finds a place for each number at both of its halves.
 import ./flat { Shape, Side }
-import ./label { Edge, Label, Labeled }
-import ./outline { Line, Outline }
-import ./pointers
+import ./label { Edge, Label }
+import ./outline { Line }
 import ./surface { Half, Surface }
 import ./unfold { Net, Piece }
 
@@ -31,23 +30,29 @@ const fallbacks: List<(Ground, F64)> = [
   (:neighbors, smallest),
 ]
 
-// Returns the labels of each piece. An edge has a number if it has a tab.
-pub fn of(surface: Surface, net: Net, outlines: [Outline]) -> List<Labeled> {
+// Returns the number at each half that has one. An edge has a number if it has a tab.
+pub fn number_edges(surface: Surface, net: Net) -> Map<Half, Int> {
   var numbers = Map<Half, Int>()
   for index, half in net.pieces.flat_map(piece => piece.tabs.keys()) {
     numbers[half] = index + 1
     numbers[surface.twin(half)] = index + 1
   }
 
-  List.filled_by(
-    net.pieces.size,
-    at => of_piece(surface, net.pieces[at], numbers, outlines[at].borders()),
-  )
+  numbers
 }
 
+// The numbers that have places so far, and those that don't.
+pub data Arrangement { labels: List<Label> = [], left_out: List<Edge> }
+
+// Stands as many of a piece's numbers on their edges as it can.
 // All of the numbers get a try at one kind of place before any goes on to the next, so that none
 // loses its own face to another that has spilled over.
-fn of_piece(surface: Surface, piece: Piece, numbers: Map<Half, Int>, borders: [Line]) -> Labeled {
+pub fn stand_on_edges(
+  surface: Surface,
+  piece: Piece,
+  numbers: Map<Half, Int>,
+  borders: [Line],
+) -> Arrangement {
   lines = borders.map(border => border.side.line())
   var labels = List<Label>(), waiting = List<Edge>()
   for face, shape in piece.faces {
@@ -70,10 +75,8 @@ fn of_piece(surface: Surface, piece: Piece, numbers: Map<Half, Int>, borders: [L
     }
   }
 
-  pointers.add(labels, waiting, piece, borders)
+  Arrangement { labels, left_out: waiting }
 }
-
-data Arrangement { labels: List<Label> = [], left_out: List<Edge> }
 
 // Puts as many of a face's numbers inside it as it can, and as large as it can.
 fn of_face(wanted: [Edge], lines: [Shape]) -> Arrangement {

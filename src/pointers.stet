@@ -1,17 +1,15 @@
 // Finds clear places for the numbers that can't stand on their edges, with a pointer from each.
-import ./flat { Point, Side }
-import ./label { Edge, Label, Labeled, Pointer }
+import ./flat { Point, Shape, Side }
+import ./label { Edge, Label, Pointer }
+import ./labels { Arrangement }
 import ./outline { Line }
-import ./packing
 import ./spots { Spots }
 import ./unfold { Piece }
 
-// These are tried in order, until all of a piece's numbers have places. Only a comb of a hundred
-// slivers or so needs `spare` paper around it.
-table Plan | size: F64 | spare: F64 | keeps_off_pointers: Bool {
-  usual    | 1.5       | 0          | true
-  roomy    | 1.5       | 25         | true
-  cramped  | 0.8       | 25         | false
+// More numbers fit on the same paper if they're smaller, and may lie over other numbers' pointers.
+pub table Style | size: F64 | keeps_off_pointers: Bool {
+  open          | 1.5       | true
+  tight         | 0.8       | false
 }
 
 // The length of a pointer's last stretch, and the room that it needs on each side.
@@ -27,30 +25,28 @@ const hiding_cost: F64 = 1000
 // Only this many of the nearest spots are compared.
 const shortlist = 200
 
-// Returns a piece's labels: those that stand on their edges, and one for each of the other edges.
-pub fn add(standing: [Label], edges: [Edge], piece: Piece, borders: [Line]) -> Labeled {
-  for plan in Plan.all {
-    if follow(plan, standing, edges, piece, borders) is some(labeled) { return labeled }
-  }
-
-  panic("the last plan has room for every number")
-}
-
-fn follow(plan: Plan, standing: [Label], edges: [Edge], piece: Piece, borders: [Line]) -> Labeled? {
-  fit = packing.fit_of(piece, plan.spare)
-  var labels = copy standing
-  highest = edges.map(edge => edge.number).max() else return Labeled { labels, fit }
-  var spots = Spots(packing.plot(fit), plan.size, highest)
+// Gives each number that was left out a place on the piece's plot of paper, and a pointer. Returns
+// all of the piece's labels, or none if the plot runs out of room.
+pub fn place_left_out(
+  standing: Arrangement,
+  piece: Piece,
+  borders: [Line],
+  plot: Shape,
+  style: Style,
+) -> List<Label>? {
+  var labels = copy standing.labels
+  highest = standing.left_out.map(edge => edge.number).max() else return labels
+  var spots = Spots(plot, style.size, highest)
   for side in piece.faces.values().flat_map(face => face.sides()) { spots.block(side.line()) }
-  for other in standing { spots.block(other.box) }
+  for other in standing.labels { spots.block(other.box) }
   for _, tab in piece.tabs { spots.block(tab) }  // There it would be taken for the tab's number.
 
   var drawn = List<Side>()
-  for edge in edges {
+  for edge in standing.left_out {
     found = try cheapest(edge, spots, borders, drawn, labels)
     spots.block(found.box)
     for side in found.pointer?.sides() else [] {
-      if plan.keeps_off_pointers { spots.block(side.widened(berth)) }
+      if style.keeps_off_pointers { spots.block(side.widened(berth)) }
       drawn.push(side)
     }
 
@@ -62,7 +58,7 @@ fn follow(plan: Plan, standing: [Label], edges: [Edge], piece: Piece, borders: [
     if tracks.any(track => track.overlaps(done.box)) { done.needs_backing = true }
   }
 
-  Labeled { labels, fit }
+  labels
 }
 
 // `drawn` has the sides of the earlier pointers. Returns none if there are no spots left.

@@ -2,14 +2,12 @@
 import markup
 import ./flat { Point, Shape, Side }
 import ./label { Dot, Label, Pointer }
-import ./labels
+import ./layout { Cutout, Layout }
 import ./measure { Radius }
-import ./outline { Outline }
 import ./packing { Placement }
 import ./palette
 import ./shell { Shell }
-import ./surface { Half, Surface }
-import ./unfold { Piece }
+import ./surface { Half }
 
 // A frame's slice, and the name of its shape.
 pub data Model { frame: Int, name: Text, shell: Shell }
@@ -34,25 +32,13 @@ pub fn page(title: Str, models: [Model], radius: Radius) -> Text {
 }
 
 fn sheets(title: Str, model: Model, radius: Radius) -> List<Html> {
-  surface = Surface(model.shell, radius)
-  net = unfold.of(surface, packing.room)
-  outlines = net.pieces.map(piece => Outline(surface, net, piece))
-  labeled = labels.of(surface, net, outlines)
-  packed = packing.pack(labeled.map(numbered => numbered.fit))
+  Layout { cutouts, sheets: packed } = Layout(model.shell, radius)
   (width, height) = (packing.sheet.x, packing.sheet.y)
   var drawn = List<Html>()
   for index, placements in packed {
-    pieces = placements.map(
-      at => piece(
-        model.shell,
-        net.pieces[at.piece],
-        outlines[at.piece],
-        labeled[at.piece].labels,
-        at,
-      )
-    )
+    pieces = placements.map(at => piece(model.shell, cutouts[at.piece], at))
     has_pointers =
-      placements.any(at => labeled[at.piece].labels.any(label => label.pointer is not none))
+      placements.any(at => cutouts[at.piece].labels.any(label => label.pointer is not none))
     reminder: Html = if has_pointers {
       "<text class='reminder' x='189' y='8.2' font-size='2.6' text-anchor='end' fill='{pointer_color}'>First copy each blue number onto the back of its piece, where its dotted arrow points.</text>\n"
     } else {
@@ -74,33 +60,27 @@ fn sheets(title: Str, model: Model, radius: Radius) -> List<Html> {
   drawn
 }
 
-fn piece(
-  shell: Shell,
-  laid: Piece,
-  outline: Outline,
-  numbers: [Label],
-  placement: Placement,
-) -> Html {
+fn piece(shell: Shell, cutout: Cutout, placement: Placement) -> Html {
   var fills = List<Html>()
-  for face, shape in laid.faces {
+  for face, shape in cutout.piece.faces {
     cell = shell.faces[face].cell
     fills.push(
       "<polygon class='face' data-cell='{cell}' points='{points(placement, shape)}' fill='{palette.of_cell(cell)}'/>\n"
     )
 
     for side in 0..shape.corners.size {
-      tab = laid.tabs.get(Half { face, side }) else continue
+      tab = cutout.piece.tabs.get(Half { face, side }) else continue
       fills.push("<polygon class='tab' points='{points(placement, tab)}' fill='#eeeeee'/>\n")
     }
   }
 
   // The pointers go under all of the numbers, whose backings hide any that pass behind them.
-  arrows = numbers.filter_map(label => arrow(placement, try label.pointer))
+  arrows = cutout.labels.filter_map(label => arrow(placement, try label.pointer))
   """
     <g data-piece="{placement.piece + 1}">
-    {fills}<path class="fold" d="{path(placement, outline.folds())}" fill="none" stroke="black" stroke-width="0.12"/>
-    <path class="cut" d="{path(placement, outline.cuts())}" fill="none" stroke="black" stroke-width="0.45"/>
-    {arrows}<g class="number" text-anchor="middle">{numbers.map(label => number(placement, label))}</g>
+    {fills}<path class="fold" d="{path(placement, cutout.outline.folds())}" fill="none" stroke="black" stroke-width="0.12"/>
+    <path class="cut" d="{path(placement, cutout.outline.cuts())}" fill="none" stroke="black" stroke-width="0.45"/>
+    {arrows}<g class="number" text-anchor="middle">{cutout.labels.map(label => number(placement, label))}</g>
     </g>
 
     """

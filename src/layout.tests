@@ -1,7 +1,8 @@
-import ./flat { point }
+import ./flat { Side, point }
+import ./label { Edge }
 import ./surface { Half }
 
-// No real net that's been tried needs the last plan, so this follows each by itself.
+// No real net that's been tried needs the last plan, so this tries each by itself.
 test "a plan for a comb keeps its numbers apart and on the piece's plot, and points at each edge" {
   var piece = Piece {}, edges = List<Edge>()
   for at in 0..40 {
@@ -13,12 +14,14 @@ test "a plan for a comb keeps its numbers apart and on the piece's plot, and poi
   }
 
   cuts = edges.map(edge => Line { kind: :rim, half: edge.half, side: edge.side })
-  done = follow(each(Plan.roomy, Plan.cramped), [], edges, piece, cuts) else panic("there's room")
-  expect done.labels.map(placed => placed.number) == edges.map(edge => edge.number)
-  for at, placed in done.labels {
-    expect placed.size >= 0.8 and packing.plot(done.fit).contains(placed.clearing)
+  plan = each(Plan.roomy, Plan.cramped)
+  (fit, done) =
+    plan.attempt(piece, cuts, Arrangement { left_out: edges }) else panic("there's room")
+  expect done.map(placed => placed.number) == edges.map(edge => edge.number)
+  for at, placed in done {
+    expect placed.size >= 0.8 and packing.plot(fit).contains(placed.clearing)
     expect not piece.faces.any((_, face) => face.overlaps(placed.clearing))
-    expect not done.labels[..at].any(other => other.box.overlaps(placed.box))
+    expect not done[..at].any(other => other.box.overlaps(placed.box))
     expect placed.pointer?.tip.y == edges[at].side.from.y
   }
 }

@@ -1,19 +1,15 @@
-// A number on a net, the paper that it needs, and the lines that it has to keep clear of.
+// One number as it's printed on a net, and the paper that it needs.
 import ./flat { Point, Shape, Side }
-import ./surface { Half }
 
-// A half that needs its number, and where it and its face lie.
-pub data Edge { number: Int, half: Half, side: Side, face: Shape }
-
-// A number is this far above its edge, and is no nearer to any other line that's cut.
+// A number is this far above its edge, and is no nearer to any other border.
 const gap: F64 = 0.45
 
 // It keeps this much paper to itself, all round.
 const padding: F64 = 0.2
 
 // `foot` is the middle of its baseline, and `size` is its font's. `box` is the paper that it keeps
-// to itself, and `clearing` is what no cut may enter. If a fold or a pointer runs through the box,
-// it needs a backing, or a 0 could be read as an 8.
+// to itself, and `clearing` is what no border may enter. If a fold or a pointer runs through the
+// box, it needs a backing, or a 0 could be read as an 8.
 pub data Label {
   number: Int,
   size: F64,

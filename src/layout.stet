@@ -2,8 +2,8 @@
 // paper as they need, and the pieces are packed onto sheets.
 import ./extent { Fit }
 import ./label { Label }
-import ./labels { Arrangement }
 import ./measure { Radius }
+import ./numbering { Arrangement }
 import ./outline { Line, Outline }
 import ./packing { Placement }
 import ./pointers { Style }
@@ -20,12 +20,12 @@ pub data Layout { cutouts: List<Cutout>, sheets: List<List<Placement>> }
 pub fn Layout.new(shell: Shell, radius: Radius) -> Layout {
   surface = Surface(shell, radius)
   net = unfold.of(surface, packing.room)
-  numbers = labels.number_edges(surface, net)
+  numbers = numbering.number_edges(surface, net)
   var cutouts = List<Cutout>(), fits = List<Fit>()
   for piece in net.pieces {
     outline = Outline(surface, net, piece)
     borders = outline.borders()
-    standing = labels.stand_on_edges(surface, piece, numbers, borders)
+    standing = numbering.stand_on_edges(surface, piece, numbers, borders)
     (fit, placed) = make_room(piece, borders, standing)
     cutouts.push(Cutout { piece, outline, labels: placed })
     fits.push(fit)

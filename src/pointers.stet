@@ -1,7 +1,7 @@
 // Finds clear places for the numbers that can't stand on their edges, with a pointer from each.
 import ./flat { Point, Shape, Side }
-import ./label { Edge, Label, Pointer }
-import ./labels { Arrangement }
+import ./label { Label, Pointer }
+import ./numbering { Arrangement, Target }
 import ./outline { Line }
 import ./spots { Spots }
 import ./unfold { Piece }
@@ -35,15 +35,15 @@ pub fn place_left_out(
   style: Style,
 ) -> List<Label>? {
   var labels = copy standing.labels
-  highest = standing.left_out.map(edge => edge.number).max() else return labels
+  highest = standing.left_out.map(target => target.number).max() else return labels
   var spots = Spots(plot, style.size, highest)
   for side in piece.faces.values().flat_map(face => face.sides()) { spots.block(side.line()) }
   for other in standing.labels { spots.block(other.box) }
   for _, tab in piece.tabs { spots.block(tab) }  // There it would be taken for the tab's number.
 
   var drawn = List<Side>()
-  for edge in standing.left_out {
-    found = try cheapest(edge, spots, borders, drawn, labels)
+  for target in standing.left_out {
+    found = try cheapest(target, spots, borders, drawn, labels)
     spots.block(found.box)
     for side in found.pointer?.sides() else [] {
       if style.keeps_off_pointers { spots.block(side.widened(berth)) }
@@ -62,8 +62,14 @@ pub fn place_left_out(
 }
 
 // `drawn` has the sides of the earlier pointers. Returns none if there are no spots left.
-fn cheapest(edge: Edge, spots: Spots, borders: [Line], drawn: [Side], others: [Label]) -> Label? {
-  ends = ends_on(edge, borders, drawn, others)
+fn cheapest(
+  target: Target,
+  spots: Spots,
+  borders: [Line],
+  drawn: [Side],
+  others: [Label],
+) -> Label? {
+  ends = ends_on(target, borders, drawn, others)
   var nearest = spots.free.map((spot, clearing) => {
     middle = clearing.low.mix(clearing.high, 0.5)
     end = ends.min_by(end => end.cost_from(middle)) else panic("an edge has a middle")
@@ -75,7 +81,7 @@ fn cheapest(edge: Edge, spots: Spots, borders: [Line], drawn: [Side], others: [L
   var best: Label? = none, least = F64.infinity()
   for (spot, end, cost_so_far) in nearest.first_items(shortlist) {
     if cost_so_far >= least { break }
-    choice = spots.label(edge.number, spot)
+    choice = spots.label(target.number, spot)
     if choice.clearing.overlaps(Side { from: end.elbow, to: end.tip }.widened(berth)) { continue }
 
     leader = Side { from: choice.clearing.nearest_to(end.elbow), to: end.elbow }
@@ -98,9 +104,9 @@ data End { elbow: Point, tip: Point, cost: F64 }
 fn End.cost_from(self, start: Point) -> F64 { @cost + (start - @elbow).length() }
 
 // A tip keeps a millimeter from the edge's ends, where it could seem to mean the next edge.
-fn ends_on(edge: Edge, borders: [Line], drawn: [Side], others: [Label]) -> List<End> {
-  (side, length) = (edge.side, edge.side.length())
-  lines = borders.filter(border => border.half != edge.half).map(border => border.side.line())
+fn ends_on(target: Target, borders: [Line], drawn: [Side], others: [Label]) -> List<End> {
+  (side, length) = (target.side, target.side.length())
+  lines = borders.filter(border => border.half != target.half).map(border => border.side.line())
   pointers = drawn.map(stretch => stretch.line())
   side.stops((length - 2.1) / 10, 1).map(along => {
     strips = [stub, 1, 0.5, 0.25].map(depth => side.strip(along - 0.5, along + 0.5, -depth, -0.001))

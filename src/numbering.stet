@@ -1,6 +1,7 @@
-// Numbers the edges that are cut apart, and finds a place for each number at both of its halves.
+// Numbers the edges that are cut apart, and stands each number on both halves of its edge. Those
+// that have no room there are left for pointers.stet.
 import ./flat { Shape, Side }
-import ./label { Edge, Label }
+import ./label { Label }
 import ./outline { Line }
 import ./surface { Half, Surface }
 import ./unfold { Net, Piece }
@@ -41,8 +42,11 @@ pub fn number_edges(surface: Surface, net: Net) -> Map<Half, Int> {
   numbers
 }
 
+// What a number has to mark: a half, and where it and its face lie on the paper.
+pub data Target { number: Int, half: Half, side: Side, face: Shape }
+
 // The numbers that have places so far, and those that don't.
-pub data Arrangement { labels: List<Label> = [], left_out: List<Edge> }
+pub data Arrangement { labels: List<Label> = [], left_out: List<Target> }
 
 // Stands as many of a piece's numbers on their edges as it can.
 // All of the numbers get a try at one kind of place before any goes on to the next, so that none
@@ -54,23 +58,23 @@ pub fn stand_on_edges(
   borders: [Line],
 ) -> Arrangement {
   lines = borders.map(border => border.side.line())
-  var labels = List<Label>(), waiting = List<Edge>()
+  var labels = List<Label>(), waiting = List<Target>()
   for face, shape in piece.faces {
-    wanted = surface.halves_of(face).filter_map(half => {
-      Edge { number: try numbers.get(half), half, side: shape.side(half.side), face: shape }
+    targets = surface.halves_of(face).filter_map(half => {
+      Target { number: try numbers.get(half), half, side: shape.side(half.side), face: shape }
     })
 
-    if wanted.is_empty() { continue }
-    best = of_face(wanted, lines)
+    if targets.is_empty() { continue }
+    best = of_face(targets, lines)
     labels.extend(best.labels)
     waiting.extend(best.left_out)
   }
 
   for (ground, size) in fallbacks {
-    for edge in replace(edit waiting, []) {
-      match stand(edge, ground, size, piece, borders, labels) {
+    for target in replace(edit waiting, []) {
+      match stand(target, ground, size, piece, borders, labels) {
         some(found) => labels.push(found)
-        none => waiting.push(edge)
+        none => waiting.push(target)
       }
     }
   }
@@ -79,8 +83,8 @@ pub fn stand_on_edges(
 }
 
 // Puts as many of a face's numbers inside it as it can, and as large as it can.
-fn of_face(wanted: [Edge], lines: [Shape]) -> Arrangement {
-  empty = Arrangement { left_out: wanted }
+fn of_face(targets: [Target], lines: [Shape]) -> Arrangement {
+  empty = Arrangement { left_out: targets }
   tries = sizes.flat_map(size => orders.map(places => empty.spaced(size, places, lines)))
   var best = tries.min_by(tried => tried.left_out.size) else panic("there are sizes")
   for size in small_sizes { best = best.squeezed(size, lines) }
@@ -111,18 +115,18 @@ fn Arrangement.filled(
   stops: fn(Side) -> List<F64>,
 ) -> Arrangement {
   var done = Arrangement { labels: @labels, left_out: [] }
-  for edge in @left_out {
+  for target in @left_out {
     match first_clear(
-      edge.number,
+      target.number,
       size,
-      edge.side,
-      stops(edge.side),
-      edge.face,
+      target.side,
+      stops(target.side),
+      target.face,
       lines,
       done.labels,
     ) {
       some(found) => done.labels.push(found)
-      none => done.left_out.push(edge)
+      none => done.left_out.push(target)
     }
   }
 
@@ -133,21 +137,21 @@ fn all_along(side: Side) -> List<F64> { side.stops(0.2, 0) }
 
 // Stands a number on its edge, as near the middle as this ground has room for it.
 fn stand(
-  edge: Edge,
+  target: Target,
   ground: Ground,
   size: F64,
   piece: Piece,
   borders: [Line],
   others: [Label],
 ) -> Label? {
-  around = edge.side.widened(3 * size)
+  around = target.side.widened(3 * size)
   near = borders.filter(border => border.side.line().overlaps(around))
-  stops = all_along(edge.side)
+  stops = all_along(target.side)
   match ground {
     :tab => {
-      tab = try piece.tabs.get(edge.half)
+      tab = try piece.tabs.get(target.half)
       first_clear(
-        edge.number,
+        target.number,
         size,
         tab.side(0),
         stops,
@@ -160,8 +164,8 @@ fn stand(
       // If no other border enters the clearing, it's all on this piece's faces. They're widened,
       // since the far side of a sliver can be within rounding error of the edge.
       walls =
-        near.filter(border => border.half != edge.half).map(border => border.side.widened(0.001))
-      found = try first_clear(edge.number, size, edge.side, stops, none, walls, others)
+        near.filter(border => border.half != target.half).map(border => border.side.widened(0.001))
+      found = try first_clear(target.number, size, target.side, stops, none, walls, others)
       Label { ..found, needs_backing: true }
     }
   }

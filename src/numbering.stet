@@ -2,33 +2,16 @@
 // that have no room there are left for pointers.stet.
 import ./flat { Shape, Side }
 import ./label { Label }
+import ./lettering { Ground, smallest }
 import ./outline { Line }
 import ./surface { Half, Surface }
 import ./unfold { Net, Piece }
 
-// These are in order of preference. A place is a fraction of the way along the edge. If a face's
-// labels all keep to the second order, they make a pinwheel, which leaves them more room.
-const sizes: [F64; 5] = [3.2, 2.5, 1.9, 1.5, 1.2]
-
+// Two orders to try the places on an edge in. A place is a fraction of the way along it. If a
+// face's numbers all keep to the second order, they make a pinwheel, which leaves them more room.
 const orders: [[F64; 7]; 2] = [
   [0.5, 0.38, 0.62, 0.26, 0.74, 0.14, 0.86],
   [0.38, 0.26, 0.5, 0.14, 0.62, 0.74, 0.86],
-]
-
-// These are for a number that doesn't fit its face otherwise. The last needs a magnifying glass.
-const small_sizes: [F64; 3] = [1.2, 1, smallest]
-const smallest: F64 = 0.8
-
-// Where else a number can stand on its edge, and still stay with it when the piece is cut out.
-type Ground = tab | neighbors
-
-// These are tried in order, for a number that doesn't fit its face at all.
-const fallbacks: List<(Ground, F64)> = [
-  (:tab, 1.9),
-  (:tab, 1.2),
-  (:neighbors, 1.2),
-  (:tab, smallest),
-  (:neighbors, smallest),
 ]
 
 // Returns the number at each half that has one. An edge has a number if it has a tab.
@@ -48,16 +31,16 @@ pub data Target { number: Int, half: Half, side: Side, face: Shape }
 // The numbers that have places so far, and those that don't.
 pub data Arrangement { labels: List<Label> = [], left_out: List<Target> }
 
-// Stands as many of a piece's numbers on their edges as it can.
-// All of the numbers get a try at one kind of place before any goes on to the next, so that none
-// loses its own face to another that has spilled over.
+// Stands as many of a piece's numbers on their edges as it can. They all get a try at one kind of
+// place before any goes on to the next, so that none loses its own face to another that has spilled
+// over.
 pub fn stand_on_edges(
   surface: Surface,
   piece: Piece,
   numbers: Map<Half, Int>,
   borders: [Line],
 ) -> Arrangement {
-  lines = borders.map(border => border.side.line())
+  walls = borders.map(border => border.side.line())
   var labels = List<Label>(), waiting = List<Target>()
   for face, shape in piece.faces {
     targets = surface.halves_of(face).filter_map(half => {
@@ -65,14 +48,14 @@ pub fn stand_on_edges(
     })
 
     if targets.is_empty() { continue }
-    best = of_face(targets, lines)
+    best = fill_face(targets, walls)
     labels.extend(best.labels)
     waiting.extend(best.left_out)
   }
 
-  for (ground, size) in fallbacks {
+  for (ground, size) in lettering.outside_face {
     for target in replace(edit waiting, []) {
-      match stand(target, ground, size, piece, borders, labels) {
+      match stand_outside(target, ground, size, piece, borders, labels) {
         some(found) => labels.push(found)
         none => waiting.push(target)
       }
@@ -83,48 +66,42 @@ pub fn stand_on_edges(
 }
 
 // Puts as many of a face's numbers inside it as it can, and as large as it can.
-fn of_face(targets: [Target], lines: [Shape]) -> Arrangement {
+fn fill_face(targets: [Target], walls: [Shape]) -> Arrangement {
   empty = Arrangement { left_out: targets }
-  tries = sizes.flat_map(size => orders.map(places => empty.spaced(size, places, lines)))
+  tries =
+    lettering.in_face.flat_map(size => orders.map(places => empty.spaced(size, places, walls)))
   var best = tries.min_by(tried => tried.left_out.size) else panic("there are sizes")
-  for size in small_sizes { best = best.squeezed(size, lines) }
+  for size in lettering.squeezed { best = best.squeezed(size, walls) }
 
   // One that's still left out may fit if the others shrink too.
   for places in orders {
     if best.left_out.is_empty() { break }
-    shrunk = empty.spaced(smallest, places, lines).squeezed(smallest, lines)
+    shrunk = empty.spaced(smallest, places, walls).squeezed(smallest, walls)
     if shrunk.left_out.size < best.left_out.size { best = shrunk }
   }
 
   best
 }
 
-fn Arrangement.spaced(take self, size: F64, places: [F64], lines: [Shape]) -> Arrangement {
-  @filled(size, lines, side => places.map(place => place * side.length()))
+fn Arrangement.spaced(take self, size: F64, places: [F64], walls: [Shape]) -> Arrangement {
+  @filled(size, walls, side => places.map(place => place * side.length()))
 }
 
-fn Arrangement.squeezed(take self, size: F64, lines: [Shape]) -> Arrangement {
-  @filled(size, lines, side => all_along(side))
+fn Arrangement.squeezed(take self, size: F64, walls: [Shape]) -> Arrangement {
+  @filled(size, walls, side => all_along(side))
 }
 
 // Adds each number that was left out, if it fits at this size at one of its edge's stops.
 fn Arrangement.filled(
   take self,
   size: F64,
-  lines: [Shape],
+  walls: [Shape],
   stops: fn(Side) -> List<F64>,
 ) -> Arrangement {
   var done = Arrangement { labels: @labels, left_out: [] }
   for target in @left_out {
-    match first_clear(
-      target.number,
-      size,
-      target.side,
-      stops(target.side),
-      target.face,
-      lines,
-      done.labels,
-    ) {
+    room = Room { side: target.side, inside: target.face, walls }
+    match room.first_clear(target.number, size, stops(target.side), done.labels) {
       some(found) => done.labels.push(found)
       none => done.left_out.push(target)
     }
@@ -135,8 +112,8 @@ fn Arrangement.filled(
 
 fn all_along(side: Side) -> List<F64> { side.stops(0.2, 0) }
 
-// Stands a number on its edge, as near the middle as this ground has room for it.
-fn stand(
+// Stands a number on its edge but outside its face, as near the middle as this ground has room.
+fn stand_outside(
   target: Target,
   ground: Ground,
   size: F64,
@@ -150,44 +127,32 @@ fn stand(
   match ground {
     :tab => {
       tab = try piece.tabs.get(target.half)
-      first_clear(
-        target.number,
-        size,
-        tab.side(0),
-        stops,
-        tab,
-        near.map(border => border.side.line()),
-        others,
-      )
+      walls = near.map(border => border.side.line())
+      Room { side: tab.side(0), inside: tab, walls }.first_clear(target.number, size, stops, others)
     }
     :neighbors => {
       // If no other border enters the clearing, it's all on this piece's faces. They're widened,
       // since the far side of a sliver can be within rounding error of the edge.
       walls =
         near.filter(border => border.half != target.half).map(border => border.side.widened(0.001))
-      found = try first_clear(target.number, size, target.side, stops, none, walls, others)
+      room = Room { side: target.side, inside: none, walls }
+      found = try room.first_clear(target.number, size, stops, others)
       Label { ..found, needs_backing: true }
     }
   }
 }
 
-// Stands a number at the first stop where it's inside any shape that's given, and nothing's in its
-// way.
-fn first_clear(
-  number: Int,
-  size: F64,
-  side: Side,
-  stops: [F64],
-  inside: read Shape?,
-  lines: [Shape],
-  others: [Label],
-) -> Label? {
-  above = side.strip(0, side.length(), 0, 2 * size)
+// Where a number may go: standing on `side`, inside any shape that's given, and clear of the walls.
+data Room { side: Side, inside: read Shape?, walls: [Shape] }
+
+// Stands a number at the first stop where it fits the room, and no other number is in its way.
+fn Room.first_clear(self, number: Int, size: F64, stops: [F64], others: [Label]) -> Label? {
+  above = @side.strip(0, @side.length(), 0, 2 * size)
   for along in stops {
-    choice = Label(number, size, side, along)
+    choice = Label(number, size, @side, along)
     if not above.contains(choice.box) { continue }  // It could be taken for the next edge's.
-    if inside is some(shape) and not shape.contains(choice.box) { continue }
-    if lines.any(line => line.overlaps(choice.clearing)) { continue }
+    if @inside is some(shape) and not shape.contains(choice.box) { continue }
+    if @walls.any(wall => wall.overlaps(choice.clearing)) { continue }
     if not others.any(other => other.box.overlaps(choice.box)) { return choice }
   }
 

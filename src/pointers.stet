@@ -1,15 +1,16 @@
 // Finds clear places for the numbers that can't stand on their edges, with a pointer from each.
 import ./flat { Point, Shape, Side }
 import ./label { Label, Pointer }
+import ./lettering
 import ./numbering { Arrangement, Target }
 import ./outline { Line }
 import ./spots { Spots }
 import ./unfold { Piece }
 
 // More numbers fit on the same paper if they're smaller, and may lie over other numbers' pointers.
-pub table Style | size: F64 | keeps_off_pointers: Bool {
-  open          | 1.5       | true
-  tight         | 0.8       | false
+pub table Style | size: F64              | keeps_off_pointers: Bool {
+  open          | lettering.with_pointer | true
+  tight         | lettering.smallest     | false
 }
 
 // The length of a pointer's last stretch, and the room that it needs on each side.

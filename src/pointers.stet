@@ -44,7 +44,7 @@ pub fn place_left_out(
 
   var drawn = List<Side>()
   for target in standing.left_out {
-    found = try cheapest(target, spots, borders, drawn, labels)
+    found = try cheapest_label(target, spots, borders, drawn, labels)
     spots.block(found.box)
     for side in found.pointer?.sides() else [] {
       if style.keeps_off_pointers { spots.block(side.widened(berth)) }
@@ -62,8 +62,9 @@ pub fn place_left_out(
   labels
 }
 
-// `drawn` has the sides of the earlier pointers. Returns none if there are no spots left.
-fn cheapest(
+// Returns the label whose spot and pointer cost least, or none if there are no spots left. `drawn`
+// has the sides of the earlier pointers.
+fn cheapest_label(
   target: Target,
   spots: Spots,
   borders: [Line],
@@ -104,13 +105,35 @@ data End { elbow: Point, tip: Point, cost: F64 }
 
 fn End.cost_from(self, start: Point) -> F64 { @cost + (start - @elbow).length() }
 
-// A tip keeps a millimeter from the edge's ends, where it could seem to mean the next edge.
+// A tip keeps this far from its edge's ends, where it could seem to mean the next edge.
+const end_margin: F64 = 1
+
+// Tips are tried at the edge's middle, and at this many even steps toward each end. The steps span
+// `step_slack` less than they may, so that rounding error can't take the last two past the margin.
+const steps_each_way: F64 = 5
+const step_slack: F64 = 0.1
+
+// What's in a last stretch's way is looked for in strips outside the edge, which go this far to
+// each side of it. The first is as deep as the stretch, and each of the others lies within the one
+// before. So a border counts from one to four times, and more the nearer it is to the tip.
+const strip_reach: F64 = 0.5
+const strip_depths: [F64; 4] = [stub, 1, 0.5, 0.25]
+
+// The strips stop this short of the edge. A sliver's far side can be within rounding error of it,
+// and isn't in the way.
+const strip_gap: F64 = 0.001
+
+// Returns the places along a target where its pointer could end.
 fn ends_on(target: Target, borders: [Line], drawn: [Side], others: [Label]) -> List<End> {
   (side, length) = (target.side, target.side.length())
   lines = borders.filter(border => border.half != target.half).map(border => border.side.line())
   pointers = drawn.map(stretch => stretch.line())
-  side.stops((length - 2.1) / 10, 1).map(along => {
-    strips = [stub, 1, 0.5, 0.25].map(depth => side.strip(along - 0.5, along + 0.5, -depth, -0.001))
+  step = (length - (2 * end_margin + step_slack)) / (2 * steps_each_way)
+  side.stops(step, end_margin).map(along => {
+    strips = strip_depths.map(depth => {
+      side.strip(along - strip_reach, along + strip_reach, -depth, -strip_gap)
+    })
+
     cost = (along / length - 0.5).abs()
       + crossing_cost * F64(pointers.count(pointer => pointer.overlaps(strips[0])))
       + crowding_cost * F64(strips.count(strip => lines.any(line => line.overlaps(strip))))

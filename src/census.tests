@@ -1,12 +1,13 @@
 import ./captions
 import ./pose { Part, Pose }
+import ./samples { solid_named }
 import ./solids
 
 // Returns the caption that the counts alone give, which never says cube.
 pub fn by_counts(census: Census) -> Caption { Caption { census, is_cube: false } }
 
 fn caption_at(name: Str, part: Part, position: F64) -> Caption {
-  solid = (solids.parse(name) else panic("the name is known")).build()
+  solid = solid_named(name)
   by_counts(of(slice.cut(solid, Pose().aimed(solid, part).moved_to(position))))
 }
 

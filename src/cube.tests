@@ -1,5 +1,6 @@
 import vectors { vec3 }
 import ./pose { Part, Plane, Pose }
+import ./samples { solid_named }
 import ./shell { Facet }
 import ./solids { Solid }
 import ./space { Vec3 }
@@ -55,7 +56,7 @@ test "any one corner that's out of place spoils a cube" {
 }
 
 fn aimed_slice(name: Str, part: Part, position: F64) -> Slice {
-  solid = (solids.parse(name) else panic("the name is known")).build()
+  solid = solid_named(name)
   slice.cut(solid, Pose().aimed(solid, part).moved_to(position))
 }
 
@@ -77,7 +78,7 @@ type InSpace = Plane where it is :xy | :xz | :yz
 
 test "a cube is one whichever way it faces" (turns: List<(InSpace, i16)>) {
   (name, part, position) = each(("tesseract", Part.cell, 0.3), ("24-cell", Part.corner, -0.8))
-  solid = (solids.parse(name) else panic("the name is known")).build()
+  solid = solid_named(name)
   var pose = Pose().aimed(solid, part).moved_to(position)
   for (plane, tenths) in turns { pose = pose.turned(plane, F64(tenths) / 10) }
   expect is_cube(slice.cut(solid, pose))

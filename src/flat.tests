@@ -1,4 +1,4 @@
-fn shape(corners: [(F64, F64)]) -> Shape { Shape(corners.map(((x, y)) => point(x, y))) }
+import ./samples { shape }
 
 test "a face keeps its shape and its handedness when it's laid flat" {
   corners: List<(F64, F64, F64)> = [(1, 1, 1), (1, 4, 5), (3, 4, 5), (7, 1, 1)]
@@ -36,9 +36,9 @@ test "stops go outward from a side's middle, as far as the margin" {
   expect Side { from: point(0, 0), to: point(0, 8) }.stops(1.5, 1) == [4, 2.5, 5.5, 1, 7]
 }
 
-type Small = Int where 0 <= it <= 3
+type Coordinate = Int where 0 <= it <= 3
 
-fn triangle(corners: [(Small, Small); 3]) -> Shape {
+fn triangle(corners: [(Coordinate, Coordinate); 3]) -> Shape {
   points = corners.map(((x, y)) => point(F64(x), F64(y)))
   Shape(if Shape(points).area() < 0 { points.reversed() } else { points })
 }
@@ -50,8 +50,8 @@ fn Shape.holds(self, spot: Point) -> Bool {
 }
 
 test "triangles overlap if some point is inside both" (
-  first: [(Small, Small); 3],
-  second: [(Small, Small); 3],
+  first: [(Coordinate, Coordinate); 3],
+  second: [(Coordinate, Coordinate); 3],
 ) {
   (a, b) = (triangle(first), triangle(second))
   if a.area() == 0 or b.area() == 0 { return }

@@ -3,6 +3,7 @@ import ./census { Census }
 import ./optics { Scene }
 import ./polytope { Edge }
 import ./pose { Part, Plane }
+import ./samples { FewHairs, FewTurns, Hair, after_hairs, after_turns, solid_named, two_polygons }
 import ./sight { SeenFace, Sight, wireframe }
 import ./solids { Solid }
 import ./space { Vec3 }
@@ -330,10 +331,8 @@ fn expect_frame(solid: Polytope, pose: Pose, cut: Slice, seen: Sight) {
   expect_caption(page, cut)
 }
 
-fn named(name: Str) -> Polytope { (solids.parse(name) else panic("the name is known")).build() }
-
 test "a frame is right at every height where corners lie in our space" {
-  solid = named(each("5-cell", "tesseract", "16-cell", "24-cell", "3x5", "6x8", "4+7"))
+  solid = solid_named(each("5-cell", "tesseract", "16-cell", "24-cell", "3x5", "6x8", "4+7"))
   pose = Pose().aimed(solid, each(Part.all))
   heights = solid.corners.map(corner => pose.place(corner).w).sorted_by(w => w)
   for level in heights.chunks_by(w => (w * 1e6).round()) {
@@ -343,12 +342,13 @@ test "a frame is right at every height where corners lie in our space" {
 
 test "a frame is right as the solid leaves the gauge" {
   position = each(1.0, 1.5, 2.2, 2.9, 3.1, 50.0) * each(-1.0, 1.0)
-  expect_true_frame(named("5-cell"), Pose().moved_to(position))
+  expect_true_frame(solid_named("5-cell"), Pose().moved_to(position))
 }
 
 test "a large solid's frame is right" {
-  solid =
-    named(each("120-cell", "600-cell", "24x31", "19+26", "3x300", "300+3", "1000x3", "3+1000"))
+  solid = solid_named(
+    each("120-cell", "600-cell", "24x31", "19+26", "3x300", "300+3", "1000x3", "3+1000")
+  )
   lopsided = Pose().turned(:xw, 17).turned(:yw, 29).turned(:zw, 41).turned(:xy, 11)
   expect_true_frame(
     solid,
@@ -363,13 +363,12 @@ fn expect_true_touches(solid: Polytope, pose: Pose) {
 }
 
 test "a crowded solid's first and last touches are marked" {
-  solid = named(each("120-cell", "600-cell", "24x31", "40+41", "3x1000", "1000+3"))
+  solid = solid_named(each("120-cell", "600-cell", "24x31", "40+41", "3x1000", "1000+3"))
   pose = Pose().aimed(solid, each(Part.corner, Part.edge)).turned(:xy, 25).turned(:yz, 40)
   expect_true_touches(solid, pose)
 }
 
 type Sides = Int where 3 <= it <= 12
-type FewTurns = List<(Plane, i8)> where it.size <= 4
 
 test "a frame is right after any turns and travel" (
   p: Sides,
@@ -378,9 +377,8 @@ test "a frame is right after any turns and travel" (
   turns: FewTurns,
   position: i8,
 ) {
-  solid = (if is_prism { Solid.duoprism(p, q) } else { Solid.duopyramid(p, q) }).build()
-  var pose = Pose().moved_to(F64(position) / 120)
-  for (plane, steps) in turns { pose = pose.turned(plane, F64(steps) * 7.5) }
+  solid = two_polygons(p, q, is_prism)
+  pose = after_turns(Pose().moved_to(F64(position) / 120), turns, step_degrees: 7.5)
   expect_true_frame(solid, pose)
 }
 
@@ -391,27 +389,17 @@ test "the first and last touches are marked after any aim and turns" (
   part: Part,
   turns: FewTurns,
 ) {
-  solid = (if is_prism { Solid.duoprism(p, q) } else { Solid.duopyramid(p, q) }).build()
-  var pose = Pose().aimed(solid, part)
-  for (plane, steps) in turns { pose = pose.turned(plane, F64(steps) * 7.5) }
+  solid = two_polygons(p, q, is_prism)
+  pose = after_turns(Pose().aimed(solid, part), turns, step_degrees: 7.5)
   expect_true_touches(solid, pose)
 }
 
 test "a cell that's a hair from level still shows its face" {
-  (solid, pose) = (named("tesseract"), Pose().turned(:xw, 0.00001).moved_to(0.5))
+  (solid, pose) = (solid_named("tesseract"), Pose().turned(:xw, 0.00001).moved_to(0.5))
   page = svg.elements(drawn(solid, pose))
   expect svg.in_group(page, "slice", "polygon").size == 3
   expect_true_fine_frame(solid, pose)
 }
-
-type Digits = Int where 3 <= it <= 14
-
-// A very small number, of any size from well below the slice's tolerances to well above them.
-data Hair { steps: i8, digits: Digits }
-
-fn Hair.size(self) -> F64 { F64(@steps) * F64(10).powi(-@digits) }
-
-type FewHairs = List<(Plane, Hair)> where it.size <= 4
 
 test "a frame is right when corners are only a hair away" (
   p: Sides,
@@ -422,9 +410,8 @@ test "a frame is right when corners are only a hair away" (
   corner: u8,
   miss: Hair,
 ) {
-  solid = (if is_prism { Solid.duoprism(p, q) } else { Solid.duopyramid(p, q) }).build()
-  var pose = Pose().aimed(solid, part)
-  for (plane, degrees) in turns { pose = pose.turned(plane, degrees.size()) }
+  solid = two_polygons(p, q, is_prism)
+  pose = after_hairs(Pose().aimed(solid, part), turns)
   arrival = -pose.rotate(solid.corners[Int(corner) % solid.corners.size]).w
   for gap in [0, miss.size()] { expect_true_fine_frame(solid, pose.moved_to(arrival + gap)) }
 }
@@ -445,14 +432,14 @@ fn expect_true_when_tilted(solid: Polytope, part: Part, xw: F64, yw: F64, zw: F6
 }
 
 test "a frame is right when the solid is tilted by a hair, in any direction" {
-  solid = named(each("5-cell", "tesseract", "16-cell", "24-cell"))
+  solid = solid_named(each("5-cell", "tesseract", "16-cell", "24-cell"))
   (xw, yw, zw) = (each(-3.0, 0.0, 3.0), each(0.0, 7.0), each(0.0, -1.0))
   expect_true_when_tilted(solid, each(Part.all), xw, yw, zw)
 }
 
 test "a large solid's frame is right when it's tilted by a hair" {
   set_time_limit(120s)
-  solid = named(each("120-cell", "600-cell", "3x300", "300+3"))
+  solid = solid_named(each("120-cell", "600-cell", "3x300", "300+3"))
   expect_true_when_tilted(solid, each(Part.all), xw: 3, yw: 7, zw: 1)
 }
 
@@ -470,7 +457,7 @@ fn find_change<T: Equal>(from: F64, to: F64, look: fn(F64) -> T) -> F64 {
 
 // An edge comes into view as a face turns edge on to the camera, or a cell to the light.
 test "a frame is right a hair before and after an edge comes into view" {
-  solid = named(each("5-cell", "tesseract", "3+4"))
+  solid = solid_named(each("5-cell", "tesseract", "3+4"))
   plane = each(Plane.xz, Plane.yw)
   lopsided = Pose().turned(:xw, 17).turned(:yw, 29).turned(:zw, 41).moved_to(0.1)
   var changes = 0

@@ -1,4 +1,5 @@
-import ./solids { Regular, Solid }
+import ./samples { solid_named, two_polygons }
+import ./solids { Regular }
 
 fn is_at(a: Vec4, b: Vec4) -> Bool { (a - b).length() < 1e-12 }
 
@@ -28,7 +29,7 @@ test "the part that's aimed leads, all at once and alone" {
     ("3x7", Part.edge, 2),
     ("3+7", Part.cell, 4),
   )
-  solid = (solids.parse(name) else panic("the name is known")).build()
+  solid = solid_named(name)
   pose = Pose().turned(:xw, 17).aimed(solid, part)
   heights = solid.corners.map(corner => pose.place(corner).w)
   expect heights.count(w => heights.all(other => other < w + 1e-13)) == corner_count
@@ -55,13 +56,13 @@ fn expect_aimed(solid: Polytope, part: Part) {
 type Few = Int where 3 <= it <= 40
 
 test "any two polygons' solid is aimed straight along +w" (p: Few, q: Few, is_prism: Bool) {
-  solid = (if is_prism { Solid.duoprism(p, q) } else { Solid.duopyramid(p, q) }).build()
+  solid = two_polygons(p, q, is_prism)
   for part in Part.all { expect_aimed(solid, part) }
 }
 
 test "a regular or a round solid is aimed straight along +w" {
   names = ["3x1000", "1000x3", "3+1000", "1000+3"].map(name => "{name}")
     + Regular.all.map(regular => "{regular.title}")
-  solid = (solids.parse(each(names)) else panic("the name is known")).build()
+  solid = solid_named(each(names))
   for part in Part.all { expect_aimed(solid, part) }
 }

@@ -1,8 +1,9 @@
 // These tests read a net back from its page, and compare it with the slice.
 import ./legible
-import ./paper { Line, Patch, Sheet, blur }
+import ./paper { Line, Sheet, blur }
 import ./polytope { Polytope }
-import ./pose { Part, Plane, Pose }
+import ./pose { Part, Pose }
+import ./samples { FewHairs, FewTurns, Hair, Small, after_hairs, after_turns, solid_named }
 import ./script
 import ./slice
 import ./solids { Regular, Solid }
@@ -199,48 +200,28 @@ test "a regular solid's nets fold into its slices" {
   expect_true_net(solid, aimed.turned(:xw, 17).turned(:yw, 29).moved_to(-0.1), 25)
 }
 
-type Few = Int where 3 <= it <= 9
-type Small = duoprism(Few, Few) | duopyramid(Few, Few)
-
-fn Small.build(self) -> Polytope {
-  match self {
-    :duoprism(p, q) => Solid.duoprism(p, q).build()
-    :duopyramid(p, q) => Solid.duopyramid(p, q).build()
-  }
-}
-
-type FewTurns = List<(Plane, i8)> where it.size <= 4
+type SmallPair = Small where it is :duoprism(_, _) | :duopyramid(_, _)
 
 test "a net folds into its slice after any turns, at any size" (
-  small: Small,
+  small: SmallPair,
   turns: FewTurns,
   position: i8,
   radius: Radius,
 ) {
   set_time_limit(120s)
-  var pose = Pose().moved_to(F64(position) / 160)
-  for (plane, steps) in turns { pose = pose.turned(plane, F64(steps) * 3.75) }
+  pose = after_turns(Pose().moved_to(F64(position) / 160), turns, step_degrees: 3.75)
   expect_true_net(small.build(), pose, radius)
 }
 
 test "a round solid's nets fold into its slices" {
   set_time_limit(120s)
-  solid = (solids.parse(each("3x200", "200+3", "40x40", "14+15")) else panic("it's known")).build()
+  solid = solid_named(each("3x200", "200+3", "40x40", "14+15"))
   expect_true_net(solid, Pose().turned(:xz, 90).turned(:yw, 90).moved_to(0.1), 80)
   expect_true_net(solid, Pose().turned(:xw, 20).turned(:yw, 33).moved_to(0.1), 50)
 }
 
-type Digits = Int where 3 <= it <= 14
-
-// A very small number, of any size from well below the tolerances to well above them.
-data Hair { steps: i8, digits: Digits }
-
-fn Hair.size(self) -> F64 { F64(@steps) * F64(10).powi(-@digits) }
-
-type FewHairs = List<(Plane, Hair)> where it.size <= 4
-
 test "a net folds into its slice when some of its faces are slivers" (
-  small: Small,
+  small: SmallPair,
   part: Part,
   turns: FewHairs,
   corner: u8,
@@ -249,15 +230,14 @@ test "a net folds into its slice when some of its faces are slivers" (
 ) {
   set_time_limit(120s)
   solid = small.build()
-  var pose = Pose().aimed(solid, part)
-  for (plane, degrees) in turns { pose = pose.turned(plane, degrees.size()) }
+  pose = after_hairs(Pose().aimed(solid, part), turns)
   arrival = -pose.rotate(solid.corners[Int(corner) % solid.corners.size]).w
   expect_true_net(solid, pose.moved_to(arrival + miss.size()), radius)
 }
 
 test "a net folds into its slice when a cell is level to within a hair" {
   set_time_limit(120s)
-  solid = (solids.parse(each("tesseract", "24-cell", "5x7")) else panic("it's known")).build()
+  solid = solid_named(each("tesseract", "24-cell", "5x7"))
   tilt = F64(10).powi(-each(3, 6, 8, 9, 10, 11))
   pose = Pose().aimed(solid, :cell).turned(:xw, 3 * tilt).turned(:yw, 7 * tilt).turned(:zw, tilt)
   for corner in solid.cells[0].corners.first_items(4) {
@@ -274,7 +254,7 @@ test "numbers keep apart where many thin faces meet" {
 }
 
 fn scripted_slice(name: Str, source: Str) -> Shell {
-  solid = (solids.parse(name) else panic("it's known")).build()
+  solid = solid_named(name)
   var last = Pose()
   timeline.play(solid, script.parse(source), pose => { last = pose })
   middle_slice(solid, last)

@@ -1,4 +1,4 @@
-import ./pose { Plane }
+import ./samples { FewTurns, after_turns, two_polygons }
 import ./solids { Solid }
 
 fn hidden_count(sketch: Sketch) -> Int { sketch.lines.count(line => line.is_hidden) }
@@ -62,7 +62,6 @@ fn expect_hidden_if_covered(sketch: Sketch, points: [Vec3], edges: [Edge]) {
 }
 
 type Few = Int where 3 <= it <= 5
-type FewTurns = List<(Plane, i8)> where it.size <= 4
 
 test "an edge is hidden exactly if the solid is in front of it" (
   p: Few,
@@ -71,9 +70,8 @@ test "an edge is hidden exactly if the solid is in front of it" (
   turns: FewTurns,
   position: i8,
 ) {
-  solid = (if is_prism { Solid.duoprism(p, q) } else { Solid.duopyramid(p, q) }).build()
-  var pose = Pose().moved_to(F64(position) / 200)
-  for (plane, steps) in turns { pose = pose.turned(plane, F64(steps) * 7.5) }
+  solid = two_polygons(p, q, is_prism)
+  pose = after_turns(Pose().moved_to(F64(position) / 200), turns, step_degrees: 7.5)
 
   shadow_points = solid.corners.map(corner => cast(pose.rotate(corner)))
   expect_hidden_if_covered(of_shadow(solid, pose), shadow_points, solid.edges)

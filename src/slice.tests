@@ -1,5 +1,6 @@
-import ./pose { Part, Plane }
-import ./solids { Regular, Solid }
+import ./pose { Part }
+import ./samples { FewHairs, FewTurns, Hair, Small, after_hairs, after_turns, solid_named }
+import ./solids { Solid }
 import ./space
 
 fn outline(slice: Slice) -> Text {
@@ -143,9 +144,9 @@ fn expect_in_parent_cell(solid: Polytope, pose: Pose, shell: Shell, face: Facet)
 }
 
 test "a slice is right at every height where corners lie in our space" {
-  solid = (solids.parse(
+  solid = solid_named(
     each("5-cell", "tesseract", "16-cell", "24-cell", "120-cell", "600-cell", "3x5", "6x8", "4+7")
-  ) else panic("the name is known")).build()
+  )
   for part in Part.all {
     pose = Pose().aimed(solid, part)
     heights = solid.corners.map(corner => pose.place(corner).w).sorted_by(w => w)
@@ -155,25 +156,8 @@ test "a slice is right at every height where corners lie in our space" {
   }
 }
 
-type Few = Int where 3 <= it <= 9
-type Small = five_cell | twenty_four_cell | duoprism(Few, Few) | duopyramid(Few, Few)
-
-fn Small.build(self) -> Polytope {
-  solid: Solid = match self {
-    :five_cell => :regular(:five_cell)
-    :twenty_four_cell => :regular(:twenty_four_cell)
-    :duoprism(p, q) => :duoprism(p, q)
-    :duopyramid(p, q) => :duopyramid(p, q)
-  }
-
-  solid.build()
-}
-
-type FewTurns = List<(Plane, i8)> where it.size <= 4
-
 test "a slice is right after any turns" (small: Small, turns: FewTurns, position: i8) {
-  var pose = Pose().moved_to(F64(position) / 120)
-  for (plane, steps) in turns { pose = pose.turned(plane, F64(steps) * 7.5) }
+  pose = after_turns(Pose().moved_to(F64(position) / 120), turns, step_degrees: 7.5)
   expect_true_slice(small.build(), pose)
 }
 
@@ -213,15 +197,6 @@ fn expect_true_slice_near(solid: Polytope, turned: Pose, corner: Int, miss: F64)
   }
 }
 
-type Digits = Int where 3 <= it <= 14
-
-// A very small number, of any size from well below the tolerances to well above them.
-data Hair { steps: i8, digits: Digits }
-
-fn Hair.size(self) -> F64 { F64(@steps) * F64(10).powi(-@digits) }
-
-type FewHairs = List<(Plane, Hair)> where it.size <= 4
-
 test "a slice is right when corners are only a hair away" (
   small: Small,
   part: Part,
@@ -230,8 +205,7 @@ test "a slice is right when corners are only a hair away" (
   miss: Hair,
 ) {
   solid = small.build()
-  var pose = Pose().aimed(solid, part)
-  for (plane, degrees) in turns { pose = pose.turned(plane, degrees.size()) }
+  pose = after_hairs(Pose().aimed(solid, part), turns)
   for gap in [0, miss.size()] {
     expect_true_slice_near(solid, pose, Int(corner) % solid.corners.size, gap)
   }
@@ -239,9 +213,8 @@ test "a slice is right when corners are only a hair away" (
 
 test "a large solid's slice is right when it's tilted by a hair" {
   set_time_limit(120s)
-  solid = (solids.parse(
-    each("tesseract", "120-cell", "600-cell", "3x1000", "1000x3", "3+1000", "1000+3")
-  ) else panic("the name is known")).build()
+  solid =
+    solid_named(each("tesseract", "120-cell", "600-cell", "3x1000", "1000x3", "3+1000", "1000+3"))
   part = each(Part.all)
   for digits in [4, 6, 8, 10, 11] {
     tilt = F64(10).powi(-digits)
@@ -292,8 +265,7 @@ test "no corner or cell goes through our space twice on one journey" (
   turns: FewHairs,
 ) {
   solid = small.build()
-  var pose = Pose().aimed(solid, part)
-  for (plane, degrees) in turns { pose = pose.turned(plane, degrees.size()) }
+  pose = after_hairs(Pose().aimed(solid, part), turns)
   expect_no_going_back(solid, pose)
 }
 
@@ -314,8 +286,7 @@ test "an instant has its own shape wherever rounding error can't blur it" (
   turns: FewHairs,
 ) {
   solid = small.build()
-  var pose = Pose().aimed(solid, part)
-  for (plane, degrees) in turns { pose = pose.turned(plane, degrees.size()) }
+  pose = after_hairs(Pose().aimed(solid, part), turns)
   for corner in 0..solid.corners.size { expect_every_plain_instant(solid, pose, corner) }
 }
 

@@ -1,6 +1,5 @@
 import ./flat { point }
-
-fn shape(corners: [(F64, F64)]) -> Shape { Shape(corners.map(((x, y)) => point(x, y))) }
+import ./samples { shape }
 
 // The face is below this side, so its tab is above.
 const side = Side { from: point(40, 0), to: point(0, 0) }

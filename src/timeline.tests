@@ -1,5 +1,5 @@
 import ./census { by_counts }
-import ./pose { Plane }
+import ./samples { FewTurns }
 import ./solids { Solid }
 import ./space { vec4 }
 
@@ -33,8 +33,6 @@ test "a pass has at least the frames that were asked for, and only moves forward
   expect shown.size >= frames
   for at in 1..shown.size { expect shown[at - 1] < shown[at] }
 }
-
-type FewTurns = List<(Plane, i8)> where it.size <= 4
 
 test "a pass in one frame still shows every shape that a slow journey finds" (turns: FewTurns) {
   solid = Solid.duoprism(3, 4).build()

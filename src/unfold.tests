@@ -1,13 +1,13 @@
 import ./flat { point }
 import ./measure { Radius }
 import ./pose { Pose }
+import ./samples { solid_named }
 import ./slice
-import ./solids
 
 const page = point(178, 224)
 
 fn surface_of(name: Str, degrees: F64, radius: Radius) -> Surface {
-  solid = (solids.parse(name) else panic("the name is known")).build()
+  solid = solid_named(name)
   pose = Pose().turned(:xw, degrees).turned(:yw, 2 * degrees).turned(:zw, 3 * degrees)
   :solid(shell) = slice.cut(solid, pose) else panic("the middle slice is solid")
   Surface(shell, radius)

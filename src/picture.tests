@@ -14,31 +14,20 @@ fn drawn(solid: Polytope, pose: Pose) -> Text {
   draw(solid, Frame { title: "a solid", number: 1, pose, slice: cut, caption: Caption.of(cut) })
 }
 
-fn between(text: Str, start: Str, end: Str) -> Str {
-  (_, some(rest)) = text.cut_text(start) else panic("the drawing has no {start}")
-  rest.cut_text(end).0
-}
-
-// Returns the number of dashed lines and of plain ones.
-fn line_counts(group: Str) -> (Int, Int) {
-  var dashed = 0, plain = 0
-  for path in group.lines().filter(line => line.contains("<path")) {
-    if path.contains("stroke-dasharray") {
-      dashed += path.count("M")
-    } else {
-      plain += path.count("M")
-    }
-  }
-
-  (dashed, plain)
+// Returns the number of dashed strokes in a panel, and of plain ones.
+fn stroke_counts(page: [Element], id: Str) -> (Int, Int) {
+  paths = svg.in_group(page, id, "path")
+  dashed = paths.filter(path => path.get("stroke-dasharray") is not none)
+  plain = paths.filter(path => path.get("stroke-dasharray") is none)
+  (dashed.sum(path => path.runs().size), plain.sum(path => path.runs().size))
 }
 
 test "hidden edges are dashed, and the faces are counted" {
-  svg = drawn(Solid.regular(:tesseract).build(), Pose())
-  expect line_counts(between(svg, "id=\"shadow\"", "id=\"slice\"")) == (23, 9)
-  expect line_counts(between(svg, "id=\"slice\"", "</g>")) == (3, 9)
-  expect svg.contains(">cube<") and svg.contains(">6 quadrilaterals<")
-  expect svg.contains(">8 corners − 12 edges + 6 faces = 2<")
+  page = svg.elements(drawn(Solid.regular(:tesseract).build(), Pose()))
+  expect stroke_counts(page, "shadow") == (23, 9)
+  expect stroke_counts(page, "slice") == (3, 9)
+  expect svg.in_group(page, "caption", "text").map(text => text.text)
+    == ["cube", "6 quadrilaterals", "8 corners − 12 edges + 6 faces = 2"]
 }
 
 test "the hidden rim of a round slice has gaps in it" {
@@ -80,13 +69,10 @@ fn cell_seen_at(solid: Polytope, pose: Pose, spot: Spot) -> Int? {
   })
 }
 
-fn middle_of(points: Str) -> Spot {
-  numbers =
-    points.replace(",", " ").words().map(word => word.to_float() else panic("it's a number"))
-  count = F64(numbers.size / 2)
-  (x, y) =
-    (numbers.chunks(2).map(pair => pair[0]).sum(), numbers.chunks(2).map(pair => pair[1]).sum())
-  Spot { x: x / count - slice_panel.x, y: slice_panel.y - y / count }.scale(1 / slice_panel.scale)
+// Returns the place in the slice's sketch that's drawn at the middle of a polygon.
+fn spot_under(polygon: Element) -> Spot {
+  (x, y) = polygon.middle()
+  Spot { x: x - slice_panel.x, y: slice_panel.y - y }.scale(1 / slice_panel.scale)
 }
 
 test "in every frame, a face is painted in the color of the cell that's seen there" {
@@ -96,13 +82,11 @@ test "in every frame, a face is painted in the color of the cell that's seen the
     angle = F64(step) * 7 + 3
     pose =
       Pose().turned(:xw, angle).turned(:yw, 2 * angle).turned(:zw, 20).moved_to(F64(step - 15) / 50)
-    polygons =
-      between(drawn(solid, pose), "id=\"slice\"", "</g>").split_text("<polygon").list()[1..]
+    polygons = svg.in_group(svg.elements(drawn(solid, pose)), "slice", "polygon")
     expect polygons.size > 0
     for polygon in polygons {
-      cell = cell_seen_at(solid, pose, middle_of(between(polygon, "points='", "'")))
-        else panic("a solid has cells")
-      expect between(polygon, "fill='", "'") == "{palette.of_cell(cell)}"
+      cell = cell_seen_at(solid, pose, spot_under(polygon)) else panic("a solid has cells")
+      expect polygon.get("fill") == "{palette.of_cell(cell)}"
     }
   }
 }

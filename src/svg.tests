@@ -61,6 +61,13 @@ pub fn Element.outline(self) -> List<Point> {
   (@get("points") else panic("a polygon has points")).words().map(word => read_point(word))
 }
 
+// Returns the average of a polygon's corners, in pixels.
+pub fn Element.middle(self) -> (F64, F64) {
+  corners = @outline()
+  (x, y) = (corners.sum(corner => corner.0), corners.sum(corner => corner.1))
+  (F64(x) / F64(100 * corners.size), F64(y) / F64(100 * corners.size))
+}
+
 pub fn Element.center(self) -> Point { point(@number("cx"), @number("cy")) }
 
 pub fn Element.ends(self) -> List<Point> {

@@ -1,5 +1,5 @@
 // These tests run the real main on a simulated machine.
-import server/scenarios { CommandResult, check_concurrent, read_file, run_command, write_file }
+import server/scenarios { check_concurrent, read_file, run_command, write_file }
 import ./census { Caption }
 import ./picture { Frame }
 import ./pose { Part, Plane, Pose }
@@ -12,6 +12,62 @@ fn with_tool(scene: fn()) {
   scenarios.run(main, autostart: false, files: files.map(x => (x.0, x.1.bytes)), scene)
 }
 
+// Returns what a run prints, which has to succeed.
+fn printed_by(arguments: Str) -> Text {
+  result = run_command(arguments)
+  expect result.exit_code == 0 and result.stderr == ""
+  result.stdout
+}
+
+// Returns the name of each shape that a dry run prints.
+fn shape_names(arguments: Str) -> List<Text> {
+  printed_by("-n {arguments}").lines()[1..].map(line => "{line[12..].cut(':').0}")
+}
+
+// Returns the first line of a mistake's message. The run has to exit with 2, and print nothing
+// else.
+fn mistake_in(arguments: Str) -> Text {
+  result = run_command(arguments)
+  expect result.exit_code == 2 and result.stdout == ""
+  result.stderr.lines()[0]
+}
+
+// The run is a mistake with this message. It makes no folder, and leaves an earlier film as it was.
+fn expect_mistake(arguments: Str, message: Str) {
+  expect mistake_in(arguments).contains(message)
+  expect not has_folder("frames")
+
+  expect run_command("--do 'hold 2' --net 2").exit_code == 0
+  earlier = film_in("frames")
+  expect mistake_in(arguments).contains(message)
+  expect film_in("frames") == earlier and earlier.nets is not none
+}
+
+fn has_folder(path: Str) -> Bool {
+  var is_there = false
+  scenarios.main_host().edit_disk(disk => { is_there = disk.folders.has(path) })
+  is_there
+}
+
+fn saved(path: Str) -> Text { read_file(path) else panic("{path} isn't saved") }
+
+fn saved_frame(out: Str, number: Int) -> Text { saved("{out}/{folder.frame_name(number)}") }
+
+// What a folder holds of a short film. `frames` has the first three.
+data Film { frames: List<Text?>, flipbook: Text?, nets: Text? }
+
+fn film_in(out: Str) -> Film {
+  Film {
+    frames: ["00001", "00002", "00003"].map(number => read_file("{out}/frame-{number}.svg")),
+    flipbook: read_file("{out}/flipbook.html"),
+    nets: read_file("{out}/nets.html"),
+  }
+}
+
+// Returns a list of frames for --net.
+fn first_frames(count: Int) -> Text { List.filled_by(count, at => "{at + 1}").join(",") }
+
+// What's printed for pass.txt, and then for --net 4,5,6 --radius 40.
 const corner_first = """
   tesseract: 16 corners, 32 edges, 24 faces, 8 cells
   frame    1  nothing
@@ -26,9 +82,16 @@ const corner_first = """
 
   """
 
+const three_nets = """
+  net      4  tetrahedron: edges 56.6 to 56.6 mm, volume 21.3 ml
+  net      5  truncated tetrahedron: edges 28.3 to 28.3 mm, volume 61.3 ml
+  net      6  octahedron: edges 56.6 to 56.6 mm, volume 85.3 ml
+
+  """
+
 test "names each shape of a tesseract that passes corner first" with scenarios {
   with_tool(() => {
-    expect run_command("--dry-run --script pass.txt") == CommandResult { stdout: corner_first }
+    expect printed_by("--dry-run --script pass.txt") == corner_first
     expect read_file("frames/frame-00001.svg") is none
   })
 }
@@ -76,20 +139,15 @@ test "names each shape of a 16-cell that passes face first" with scenarios {
 test "a comment ends at a lone CR" with scenarios {
   with_tool(() => {
     write_file("steps.txt", "# corner first\raim corner\rpass over 8\r")
-    expect run_command("-n --script steps.txt") == CommandResult { stdout: corner_first }
+    expect printed_by("-n --script steps.txt") == corner_first
   })
 }
 
 test "a slice that only stretches keeps its caption" with scenarios {
   with_tool(() => {
-    expect run_command("4x4 -n --do 'turn xw 360 over 40'").stdout.lines()[1..]
+    expect printed_by("4x4 -n --do 'turn xw 360 over 40'").lines()[1..]
       == ["frame    1  cuboid: 8 corners, 12 edges, 6 faces (6 quadrilaterals)"]
   })
-}
-
-// Returns the name of each shape that a dry run prints.
-fn shape_names(arguments: Str) -> List<Text> {
-  run_command("-n {arguments}").stdout.lines()[1..].map(line => "{line[12..].cut(':').0}")
 }
 
 test "a pass doesn't go back to an earlier shape when corners arrive almost together"
@@ -120,7 +178,7 @@ test "a corner that's aimed along +w is one radius ahead of the center" with sce
 
 test "twelve triangles aren't passed off as a dodecahedron" with scenarios {
   with_tool(() => {
-    expect run_command("6+4 -n --do 'hold 10001'").stdout.lines()[1..]
+    expect printed_by("6+4 -n --do 'hold 10001'").lines()[1..]
       == ["frame    1  irregular dodecahedron: 8 corners, 18 edges, 12 faces (12 triangles)"]
   })
 }
@@ -136,11 +194,7 @@ test "a mistake is explained" with scenarios {
     ("--do 'pass over 72057594037927935'", "it has more than 10,000 frames"),
     ("100x101", "20,200 edges come to more than 10,000,000. --big saves it anyway"),
   )
-  with_tool(() => {
-    result = run_command(arguments)
-    expect result.exit_code == 2 and result.stdout == "" and result.stderr.contains(message)
-    expect read_file("frames/frame-00001.svg") is none
-  })
+  with_tool(() => expect_mistake(arguments, message))
 }
 
 test "a mistake makes no folder" with scenarios {
@@ -148,9 +202,7 @@ test "a mistake makes no folder" with scenarios {
     each(("--script crlf.txt", "line 4"), ("3x1001", "3x1001"), ("--radius 40", "--net"))
   with_tool(() => {
     write_file("crlf.txt", "hold 1\r\n# a comment\r\n\r\nturn xy 10; turn xq 5\r\n")
-    result = run_command(arguments)
-    expect result.exit_code == 2 and result.stdout == "" and result.stderr.contains(message)
-    expect not has_folder("frames")
+    expect_mistake(arguments, message)
   })
 }
 
@@ -169,9 +221,7 @@ test "two scripts are a mistake that names their options, however they're given"
   (first, second) = (script_option(), script_option())
   between = each("", "5-cell", "-o one -o two")
   with_tool(() => {
-    result = run_command("{first.0} {between} {second.0}")
-    expect result.exit_code == 2 and result.stdout == ""
-    message = result.stderr.lines()[0]
+    message = mistake_in("{first.0} {between} {second.0}")
     for name in ["--do", "--script"] {
       expect message.contains(name) == (name == first.1 or name == second.1)
     }
@@ -181,14 +231,8 @@ test "two scripts are a mistake that names their options, however they're given"
 test "other options may be repeated, and the last one counts" with scenarios {
   with_tool(() => {
     expect run_command("-n -n --do 'hold 1'").exit_code == 0
-    expect run_command("-o one -o two --do 'hold 1'").stdout.ends_with("open two/flipbook.html\n")
+    expect printed_by("-o one -o two --do 'hold 1'").ends_with("open two/flipbook.html\n")
   })
-}
-
-fn has_folder(path: Str) -> Bool {
-  var is_there = false
-  scenarios.main_host().edit_disk(disk => { is_there = disk.folders.has(path) })
-  is_there
 }
 
 test "only the last folder that's given is made" with scenarios {
@@ -216,18 +260,15 @@ test "a mistake or a dry run leaves an earlier run's files as they were" with sc
   )
   with_tool(() => {
     expect run_command("--do 'hold 2'").exit_code == 0
-    paths = ["frames/frame-00001.svg", "frames/frame-00002.svg", "frames/flipbook.html"]
-    earlier = paths.map(path => read_file(path) else panic("{path} is saved"))
+    earlier = film_in("frames")
+    expect earlier.frames[..2].all(frame => frame is not none) and earlier.flipbook is not none
     expect run_command(arguments).exit_code == exit_code
-    expect paths.map(path => read_file(path) else "") == earlier
+    expect film_in("frames") == earlier
   })
 }
 
 test "a film of more than 10,000 frames is refused" with scenarios {
-  with_tool(() => {
-    result = run_command("5-cell --do 'hold 10000; travel to 2'")
-    expect result.exit_code == 2 and result.stdout == "" and result.stderr.contains("--big")
-  })
+  with_tool(() => expect_mistake("5-cell --do 'hold 10000; travel to 2'", "--big"))
 }
 
 type Few = Int where 1 <= it <= 6
@@ -289,22 +330,21 @@ test "a film that's plainly too big is refused without building its solid" with 
 
 test "a dry run has no limit" with scenarios {
   with_tool(() => {
-    expect run_command("5-cell -n --do 'hold 10000; travel to 2'").stdout
+    expect printed_by("5-cell -n --do 'hold 10000; travel to 2'")
       .ends_with("frame 10001  nothing\n")
-    expect run_command("25x40 -n --do 'travel to 2; hold 5001'").stdout.ends_with("  nothing\n")
+    expect printed_by("25x40 -n --do 'travel to 2; hold 5001'").ends_with("  nothing\n")
   })
 }
 
 test "each saved frame has the caption that was last printed" with scenarios {
   with_tool(() => {
-    expect run_command("-s pass.txt") == CommandResult {
-      stdout: "{corner_first}saved 11 frames; to watch, open frames/flipbook.html\n",
-    }
+    expect printed_by("-s pass.txt")
+      == "{corner_first}saved 11 frames; to watch, open frames/flipbook.html\n"
 
     var caption = ""
     for number in 1..=11 {
       if corner_first.cut_text(" {number}  ").1 is some(rest) { caption = rest.cut('\n').0 }
-      svg = read_file("frames/{folder.frame_name(number)}") else panic("the frame is saved")
+      svg = saved_frame("frames", number)
       expect svg.contains("<title>{caption}</title>") and svg.contains(">{caption.cut(':').0}<")
     }
   })
@@ -314,7 +354,7 @@ test "the shadow shows the first touch and the last, in red" with scenarios {
   part = each("corner", "edge")
   with_tool(() => {
     for number in 1..=frames_saved("tesseract --do 'aim {part}; pass over 4'") {
-      svg = read_file("counted/{folder.frame_name(number)}") else panic("the frame is saved")
+      svg = saved_frame("counted", number)
       shadow = svg.cut_text("id=\"shadow\"").1?.cut_text("id=\"slice\"").0 else ""
       is_touch = svg.contains(">point<") or svg.contains(">line segment<")
       if number == 2 { expect is_touch }
@@ -341,10 +381,8 @@ test "each saved frame is the drawing of the script's pose for it" with scenario
   })
 
   with_tool(() => {
-    expect run_command("3+5 --do '{source}'").stdout.contains("saved 6 frames")
-    for index, drawing in drawings {
-      expect read_file("frames/frame-0000{index + 1}.svg") == drawing
-    }
+    expect printed_by("3+5 --do '{source}'").contains("saved 6 frames")
+    for index, drawing in drawings { expect saved_frame("frames", index + 1) == drawing }
   })
 }
 
@@ -378,17 +416,14 @@ test "old nets are removed before any frame is" with scenarios {
   })
 }
 
-// Returns the first three frames in a folder, its flipbook and its nets.
-fn film_in(folder: Str) -> List<Text?> {
-  ["frame-00001.svg", "frame-00002.svg", "frame-00003.svg", "flipbook.html", "nets.html"].map(
-    name => read_file("{folder}/{name}")
-  )
-}
-
 // All that's there is from this film, and if that includes the flipbook then nothing is missing.
-fn is_part_of(found: [Text?], film: [Text?]) -> Bool {
-  if found[3] is not none { return found == film }
-  List.filled_by(found.size, at => found[at] is none or found[at] == film[at]).all(fits => fits)
+fn is_part_of(found: Film, film: Film) -> Bool {
+  if found.flipbook is not none { return found == film }
+  for at, frame in found.frames {
+    if frame is not none and frame != film.frames[at] { return false }
+  }
+
+  found.nets is none or found.nets == film.nets
 }
 
 test "wherever a run stops, the folder holds one film, with a flipbook only if it's whole"
@@ -419,10 +454,10 @@ test "even a power cut doesn't leave one run's nets beside another's frames" wit
     _ = simulate(() => run_command("-o film {later}"))
 
     // A file may be left empty or torn, with no title, and then it's no run's.
-    [first, second, third, _, some(nets)] = film_in("film") else return
+    found = film_in("film")
+    nets = found.nets else return
     for (own, other) in [("tesseract", "5-cell"), ("5-cell", "tesseract")] {
-      expect not (nets.contains(own)
-        and [first, second, third].any(svg => (svg else "").contains(other)))
+      expect not (nets.contains(own) and found.frames.any(svg => (svg else "").contains(other)))
     }
   })
 }
@@ -446,7 +481,7 @@ test "a folder that can't be made is reported" with scenarios {
 test "the flipbook covers every frame, and lists each shape" with scenarios {
   with_tool(() => {
     expect run_command("-s pass.txt").exit_code == 0
-    page = read_file("frames/flipbook.html") else panic("the flipbook is saved")
+    page = saved("frames/flipbook.html")
     expect page.contains("max=\"11\"") and page.count("<li ") == 9
     expect page.contains("<button value='6'>octahedron: ")
   })
@@ -455,7 +490,7 @@ test "the flipbook covers every frame, and lists each shape" with scenarios {
 test "the flipbook names each saved frame, in order" with scenarios {
   with_tool(() => {
     expect run_command("-o film -s pass.txt").exit_code == 0
-    page = read_file("film/flipbook.html") else panic("the flipbook is saved")
+    page = saved("film/flipbook.html")
     names = page.split_text("<a href='./").list()[1..].map(link => link.cut('\'').0)
     expect names.size == 11
     for index, name in names {
@@ -464,17 +499,9 @@ test "the flipbook names each saved frame, in order" with scenarios {
   })
 }
 
-const three_nets = """
-  net      4  tetrahedron: edges 56.6 to 56.6 mm, volume 21.3 ml
-  net      5  truncated tetrahedron: edges 28.3 to 28.3 mm, volume 61.3 ml
-  net      6  octahedron: edges 56.6 to 56.6 mm, volume 85.3 ml
-
-  """
-
 test "each listed frame's net is measured once, in rising order" with scenarios {
   with_tool(() => {
-    expect run_command("-n -s pass.txt --net 6,4,5,6 --radius 40")
-      == CommandResult { stdout: "{corner_first}{three_nets}" }
+    expect printed_by("-n -s pass.txt --net 6,4,5,6 --radius 40") == "{corner_first}{three_nets}"
   })
 }
 
@@ -490,19 +517,7 @@ test "a net's line gives its size at any radius, and lines up with the list" wit
       "net      1  tetrahedron: edges 0.0 to 0.0 mm, volume 0.0 ml",
     ),
   )
-  with_tool(() => {
-    expect run_command("-n {arguments}").stdout.lines()[2..] == [line]
-  })
-}
-
-// The run is a mistake with this message, and touches no file.
-fn expect_mistake(arguments: Str, message: Str) {
-  expect run_command("--do 'hold 2' --net 2").exit_code == 0
-  earlier = film_in("frames")
-  result = run_command(arguments)
-  expect result.exit_code == 2 and result.stdout == ""
-  expect result.stderr.lines()[0].contains(message)
-  expect film_in("frames") == earlier and earlier[4] is not none
+  with_tool(() => { expect printed_by("-n {arguments}").lines()[2..] == [line] })
 }
 
 test "a list of nets is whole numbers from 1 up, with single commas" with scenarios {
@@ -540,8 +555,8 @@ test "--radius needs --net, and neither may be given twice" with scenarios {
 
 test "all takes the middle frame of each solid shape, or the earlier of two" with scenarios {
   with_tool(() => {
-    list = run_command("-n --do 'aim corner; pass'").stdout
-    expect run_command("-n --do 'aim corner; pass' --net all").stdout == """
+    list = printed_by("-n --do 'aim corner; pass'")
+    expect printed_by("-n --do 'aim corner; pass' --net all") == """
       {list}net      8  tetrahedron: edges 35.4 to 35.4 mm, volume 5.2 ml
       net     20  truncated tetrahedron: edges 35.4 to 35.4 mm, volume 119.8 ml
       net     26  octahedron: edges 70.7 to 70.7 mm, volume 166.7 ml
@@ -577,14 +592,14 @@ test "the last shape lasts until the film ends" with scenarios {
   (count, middle) = each((1, 1), (2, 1), (3, 2), (4, 2), (5, 3))
   source = "turn xw 20 and turn yz 35 and turn yw 50; travel to 0.2; hold {count}"
   with_tool(() => {
-    expect run_command("3x5 -n --do '{source}' --net all --radius 80").stdout.lines()[2..]
+    expect printed_by("3x5 -n --do '{source}' --net all --radius 80").lines()[2..]
       == ["net      {middle}  irregular heptahedron: edges 19.6 to 99.3 mm, volume 430.4 ml"]
   })
 }
 
 test "all passes over shapes that aren't solid, and may give no nets" with scenarios {
   with_tool(() => {
-    expect run_command("16-cell --do 'travel to 2; hold 2; travel to 1' --net all").stdout == """
+    expect printed_by("16-cell --do 'travel to 2; hold 2; travel to 1' --net all") == """
       16-cell: 8 corners, 24 edges, 32 faces, 16 cells
       frame    1  nothing
       frame    3  point: 1 corner, 0 edges, 0 faces
@@ -592,15 +607,13 @@ test "all passes over shapes that aren't solid, and may give no nets" with scena
 
       """
     expect read_file("frames/nets.html") is none
-    expect run_command("-n --do 'aim face; pass' --net all").stdout.count("\nnet ") == 1
+    expect printed_by("-n --do 'aim face; pass' --net all").count("\nnet ") == 1
   })
 }
 
 // The slice of 3x8 is a prism with 10 faces at first, and one with 5 after the turns.
 const tens_and_a_five =
   "3x8 --do 'turn xz 90 and turn yw 90; hold 200; turn xz -90 and turn yw -90'"
-
-fn first_frames(count: Int) -> Text { List.filled_by(count, at => "{at + 1}").join(",") }
 
 test "nets may have 2,000 faces in all and no more, unless it's a dry run" with scenarios {
   big = each("", "--big")
@@ -611,7 +624,7 @@ test "nets may have 2,000 faces in all and no more, unless it's a dry run" with 
 
     too_many = "{tens_and_a_five} {big} --net {first_frames(201)}"
     expect_mistake(too_many, "--net: the nets have 2,005 faces in all")
-    expect run_command("{too_many} -n").stdout.count("\nnet ") == 201
+    expect printed_by("{too_many} -n").count("\nnet ") == 201
   })
 }
 
@@ -623,7 +636,7 @@ test "the faces that all chooses count toward the limit" with scenarios {
 
 test "nets are saved beside the frames, and counted in a last line" with scenarios {
   with_tool(() => {
-    expect run_command("tesseract --do 'hold 1' --net 1").stdout == """
+    expect printed_by("tesseract --do 'hold 1' --net 1") == """
       tesseract: 16 corners, 32 edges, 24 faces, 8 cells
       frame    1  cube: 8 corners, 12 edges, 6 faces (6 quadrilaterals)
       net      1  cube: edges 50.0 to 50.0 mm, volume 125.0 ml
@@ -631,7 +644,7 @@ test "nets are saved beside the frames, and counted in a last line" with scenari
       saved 1 net; to print, open frames/nets.html
 
       """
-    expect run_command("-s pass.txt --out club --net 6,4,5,6 --radius 40").stdout == """
+    expect printed_by("-s pass.txt --out club --net 6,4,5,6 --radius 40") == """
       {corner_first}{three_nets}saved 11 frames; to watch, open club/flipbook.html
       saved 3 nets; to print, open club/nets.html
 
@@ -661,21 +674,15 @@ test "a run without --net removes the old nets, and saves the same film" with sc
     source = "--do 'turn xw 40 and travel to 0.6 over 3'"
     expect run_command("{source} --net all").exit_code == 0
     with_nets = film_in("frames")
-    expect with_nets.all(file => file is not none)
+    expect with_nets.frames.all(frame => frame is not none)
+    expect with_nets.flipbook is not none and with_nets.nets is not none
 
     expect run_command("5-cell -n --net all").exit_code == 0
     expect film_in("frames") == with_nets
 
     expect run_command(source).exit_code == 0
-    expect film_in("frames")[..4] == with_nets[..4] and read_file("frames/nets.html") is none
+    expect film_in("frames") == Film { ..with_nets, nets: none }
   })
-}
-
-// Returns what a run prints, which has to succeed.
-fn printed_by(arguments: Str) -> Text {
-  result = run_command(arguments)
-  expect result.exit_code == 0 and result.stderr == ""
-  result.stdout
 }
 
 test "nets with thin faces are measured and saved like any others" with scenarios {
@@ -896,13 +903,13 @@ test "a cube that stretches is a cuboid everywhere, and a later one is still a c
 
       """
     for at, name in ["cuboid", "cuboid", "cuboid", "cuboid", "nothing", "cube", "cube"] {
-      svg = read_file("frames/{folder.frame_name(at + 1)}") else panic("the frame is saved")
+      svg = saved_frame("frames", at + 1)
       expect svg.contains("<title>{name}") and svg.contains(">{name}<")
     }
 
-    page = read_file("frames/flipbook.html") else panic("the flipbook is saved")
+    page = saved("frames/flipbook.html")
     expect page.contains("<button value='1'>cuboid: ") and page.contains("<button value='6'>cube: ")
-    sheets = read_file("frames/nets.html") else panic("the nets are saved")
+    sheets = saved("frames/nets.html")
     for heading in ["1 · cuboid", "4 · cuboid", "7 · cube"] {
       expect sheets.contains(" frame {heading}<")
     }
@@ -933,8 +940,8 @@ test "a frame has one name in the list, its picture, the flipbook and its net" (
   with_tool(() => {
     printed = printed_by(arguments)
     expect printed.starts_with("{printed_by("-n {arguments}")}saved ")
-    page = read_file("frames/flipbook.html") else panic("the flipbook is saved")
-    sheets = read_file("frames/nets.html") else panic("the nets are saved")
+    page = saved("frames/flipbook.html")
+    sheets = saved("frames/nets.html")
     var listed = 0
     for at in 0..scenes.size {
       (number, name) = (at + 1, expected_name(scenes, at))
@@ -943,7 +950,7 @@ test "a frame has one name in the list, its picture, the flipbook and its net" (
       expect printed.contains("frame    {number}  {name}: ") == is_new
       expect page.contains("<button value='{number}'>{name}: ") == is_new
 
-      svg = read_file("frames/{folder.frame_name(number)}") else panic("the frame is saved")
+      svg = saved_frame("frames", number)
       expect svg.contains("<title>{name}: ") and svg.contains(">{name}<")
       expect printed.contains("net      {number}  {name}: ")
       expect sheets.contains(" frame {number} · {name}<")
@@ -971,7 +978,7 @@ test "a frame that waited for its name is still drawn in its own pose" with scen
         caption: Caption { census: census.of(cut), is_cube },
       }
 
-      expect read_file("frames/{folder.frame_name(number)}") == picture.draw(solid, frame)
+      expect saved_frame("frames", number) == picture.draw(solid, frame)
     }
   })
 }

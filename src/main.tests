@@ -1,19 +1,19 @@
 // These tests run the real main on a simulated machine.
-import server/scenarios { check_concurrent, read_file, run_command, write_file }
+import server/scenarios { read_file, run_command, write_file }
 import ./census { Caption }
 import ./picture { Frame }
-import ./pose { Part, Plane, Pose }
+import ./pose { Pose }
 import ./printout { Model }
 import ./slice
 import ./timeline
 
-fn with_tool(scene: fn()) {
+pub fn with_tool(scene: fn()) {
   files = [("pass.txt", "aim corner\npass over 8\n"), ("bad.txt", "hold 1\nturn xq 5\n")]
   scenarios.run(main, autostart: false, files: files.map(x => (x.0, x.1.bytes)), scene)
 }
 
 // Returns what a run prints, which has to succeed.
-fn printed_by(arguments: Str) -> Text {
+pub fn printed_by(arguments: Str) -> Text {
   result = run_command(arguments)
   expect result.exit_code == 0 and result.stderr == ""
   result.stdout
@@ -33,7 +33,7 @@ fn mistake_in(arguments: Str) -> Text {
 }
 
 // The run is a mistake with this message. It makes no folder, and leaves an earlier film as it was.
-fn expect_mistake(arguments: Str, message: Str) {
+pub fn expect_mistake(arguments: Str, message: Str) {
   expect mistake_in(arguments).contains(message)
   expect not has_folder("frames")
 
@@ -43,7 +43,7 @@ fn expect_mistake(arguments: Str, message: Str) {
   expect film_in("frames") == earlier and earlier.nets is not none
 }
 
-fn has_folder(path: Str) -> Bool {
+pub fn has_folder(path: Str) -> Bool {
   var is_there = false
   scenarios.main_host().edit_disk(disk => { is_there = disk.folders.has(path) })
   is_there
@@ -53,10 +53,18 @@ fn saved(path: Str) -> Text { read_file(path) else panic("{path} isn't saved") }
 
 fn saved_frame(out: Str, number: Int) -> Text { saved("{out}/{folder.frame_name(number)}") }
 
-// What a folder holds of a short film. `frames` has the first three.
-data Film { frames: List<Text?>, flipbook: Text?, nets: Text? }
+// Returns the number of frames that a real run saves, which it does in counted/.
+pub fn frames_saved(arguments: Str) -> Int {
+  expect run_command("-o counted {arguments}").exit_code == 0
+  var count = 0
+  while read_file("counted/{folder.frame_name(count + 1)}") is not none { count += 1 }
+  count
+}
 
-fn film_in(out: Str) -> Film {
+// What a folder holds of a short film. `frames` has the first three.
+pub data Film { frames: List<Text?>, flipbook: Text?, nets: Text? }
+
+pub fn film_in(out: Str) -> Film {
   Film {
     frames: ["00001", "00002", "00003"].map(number => read_file("{out}/frame-{number}.svg")),
     flipbook: read_file("{out}/flipbook.html"),
@@ -65,7 +73,7 @@ fn film_in(out: Str) -> Film {
 }
 
 // Returns a list of frames for --net.
-fn first_frames(count: Int) -> Text { List.filled_by(count, at => "{at + 1}").join(",") }
+pub fn first_frames(count: Int) -> Text { List.filled_by(count, at => "{at + 1}").join(",") }
 
 // What's printed for pass.txt, and then for --net 4,5,6 --radius 40.
 const corner_first = """
@@ -235,107 +243,6 @@ test "other options may be repeated, and the last one counts" with scenarios {
   })
 }
 
-test "only the last folder that's given is made" with scenarios {
-  with_tool(() => {
-    expect printed_by("5-cell --do 'hold 2' --out one --out two") == """
-      5-cell: 5 corners, 10 edges, 10 faces, 5 cells
-      frame    1  tetrahedron: 4 corners, 6 edges, 4 faces (4 triangles)
-      saved 2 frames; to watch, open two/flipbook.html
-
-      """
-    expect read_file("two/frame-00002.svg") is not none
-    expect has_folder("two") and not has_folder("one") and not has_folder("frames")
-  })
-}
-
-test "a mistake or a dry run leaves an earlier run's files as they were" with scenarios {
-  (arguments, exit_code) = each(
-    ("2x5", 2),
-    ("-s bad.txt", 2),
-    ("-s missing.txt", 2),
-    ("--speed 3", 2),
-    ("--do 'hold 10001'", 2),
-    ("120-cell --do 'hold 9000'", 2),
-    ("5-cell -n --do 'hold 1'", 0),
-  )
-  with_tool(() => {
-    expect run_command("--do 'hold 2'").exit_code == 0
-    earlier = film_in("frames")
-    expect earlier.frames[..2].all(frame => frame is not none) and earlier.flipbook is not none
-    expect run_command(arguments).exit_code == exit_code
-    expect film_in("frames") == earlier
-  })
-}
-
-test "a film of more than 10,000 frames is refused" with scenarios {
-  with_tool(() => expect_mistake("5-cell --do 'hold 10000; travel to 2'", "--big"))
-}
-
-type Few = Int where 1 <= it <= 6
-type AnyStep = aim(Part) | jump(Plane, i8) | glide(Plane, i8, Few) | pass(Few) | hold(Few)
-type AnyScript = List<AnyStep> where 1 <= it.size <= 4
-
-fn AnyStep.source(self) -> Text {
-  match self {
-    :aim(part) => "aim {part.name}"
-    :jump(plane, degrees) => "turn {plane.name} {degrees}"
-    :glide(plane, degrees, count) => "turn {plane.name} {degrees} and travel to 0.2 over {count}"
-    :pass(count) => "pass over {count}"
-    :hold(count) => "hold {count}"
-  }
-}
-
-// Returns the number of frames that a real run saves.
-fn frames_saved(arguments: Str) -> Int {
-  expect run_command("-o counted {arguments}").exit_code == 0
-  var count = 0
-  while read_file("counted/{folder.frame_name(count + 1)}") is not none { count += 1 }
-  count
-}
-
-// A file is in the folder's way, so a film that's accepted stops there, before it's drawn.
-fn is_refused(arguments: Str) -> Bool {
-  result = run_command("-o pass.txt {arguments}")
-  expect result.stdout == ""
-  expect (result.exit_code == 1 and result.stderr.contains("the frames weren't all saved"))
-    or (result.exit_code == 2 and result.stderr.contains("--big"))
-  result.exit_code == 2
-}
-
-test "any script may have 10,000 frames, and no more" (steps: AnyScript) with scenarios {
-  source = steps.map(step => step.source()).join("; ")
-  with_tool(() => {
-    spare = 10_000 - frames_saved("5-cell --do '{source}'")
-    expect not is_refused("5-cell --do 'hold {spare}; {source}'")
-    expect is_refused("5-cell --do 'hold {spare + 1}; {source}'")
-  })
-}
-
-test "frames times edges may come to 10,000,000, and no more" with scenarios {
-  (solid, edges) = each(("120-cell", 1200), ("25x40", 2000), ("31+31", 1023), ("100x101", 20_200))
-  source = each("hold 1", "aim edge", "travel to 2")
-  with_tool(() => {
-    spare = 10_000_000 / edges - 1
-    expect not is_refused("{solid} --do 'hold {spare}; {source}'")
-    expect is_refused("{solid} --do 'hold {spare + 1}; {source}'")
-    expect not is_refused("{solid} --do 'hold {spare + 1}; {source}' --big")
-  })
-}
-
-test "a film that's plainly too big is refused without building its solid" with scenarios {
-  with_tool(() => {
-    expect is_refused(each("1000+1000", "1000x1000", "1000+1000 --do 'hold 1000000000000'"))
-  })
-}
-
-test "a dry run has no limit" with scenarios {
-  with_tool(() => {
-    expect printed_by("5-cell -n --do 'hold 10000; travel to 2'")
-      .ends_with("frame 10001  nothing\n")
-    expect printed_by("25x40 -n --do 'travel to 2; hold 5001'").ends_with("  nothing\n")
-  })
-}
-
 test "each saved frame has the caption that was last printed" with scenarios {
   with_tool(() => {
     expect printed_by("-s pass.txt")
@@ -383,98 +290,6 @@ test "each saved frame is the drawing of the script's pose for it" with scenario
   with_tool(() => {
     expect printed_by("3+5 --do '{source}'").contains("saved 6 frames")
     for index, drawing in drawings { expect saved_frame("frames", index + 1) == drawing }
-  })
-}
-
-test "a shorter run removes the longer one's last frames, and nothing else" with scenarios {
-  with_tool(() => {
-    expect run_command("-o film -s pass.txt").exit_code == 0
-    write_file("film/frame-9.svg", "mine")
-    expect run_command("-o film --do 'hold 2'").exit_code == 0
-    expect read_file("film/frame-00002.svg") is some(svg) and svg.contains(">cube<")
-    expect read_file("film/frame-00003.svg") is none
-    expect read_file("film/frame-9.svg") == "mine"
-  })
-}
-
-test "a run that stops early doesn't leave the last run's flipbook to play its frames"
-    with scenarios {
-  with_tool(() => {
-    expect run_command("--do 'hold 2'").exit_code == 0
-    write_file("frames/frame-00003.svg/in-the-way", "")
-    expect run_command("5-cell --do 'hold 3'").exit_code == 1
-    expect read_file("frames/flipbook.html") is none
-  })
-}
-
-test "old nets are removed before any frame is" with scenarios {
-  with_tool(() => {
-    expect run_command("--do 'hold 2' --net 1").exit_code == 0
-    write_file("frames/frame-00003.svg/in-the-way", "")
-    expect run_command("5-cell --do 'hold 3'").exit_code == 1
-    expect read_file("frames/nets.html") is none
-  })
-}
-
-// All that's there is from this film, and if that includes the flipbook then nothing is missing.
-fn is_part_of(found: Film, film: Film) -> Bool {
-  if found.flipbook is not none { return found == film }
-  for at, frame in found.frames {
-    if frame is not none and frame != film.frames[at] { return false }
-  }
-
-  found.nets is none or found.nets == film.nets
-}
-
-test "wherever a run stops, the folder holds one film, with a flipbook only if it's whole"
-    with scenarios {
-  (earlier, later) = each(
-    ("--do 'hold 3'", "--do 'hold 2'"),
-    ("--do 'hold 2'", "--do 'hold 3'"),
-    ("--do 'hold 2' --net 1", "--do 'hold 2'"),
-    ("--do 'hold 2' --net 1", "--do 'hold 2' --net 2"),
-  )
-  with_tool(() => {
-    expect run_command("-o film {earlier}").exit_code == 0
-    expect run_command("5-cell -o model {later}").exit_code == 0
-    (old_film, new_film) = (film_in("film"), film_in("model"))
-
-    // Frames are saved without waiting for the disk, so nothing is promised after a power cut.
-    result = simulate(except: [:power_loss], () => run_command("5-cell -o film {later}"))
-    found = film_in("film")
-    expect is_part_of(found, old_film) or is_part_of(found, new_film)
-    if result.exit_code == 0 { expect found == new_film }
-  })
-}
-
-test "even a power cut doesn't leave one run's nets beside another's frames" with scenarios {
-  later = "5-cell --do 'hold 2' {each("", "--net 2")}"
-  with_tool(() => {
-    expect run_command("-o film --do 'hold 3' --net 1").exit_code == 0
-    _ = simulate(() => run_command("-o film {later}"))
-
-    // A file may be left empty or torn, with no title, and then it's no run's.
-    found = film_in("film")
-    nets = found.nets else return
-    for (own, other) in [("tesseract", "5-cell"), ("5-cell", "tesseract")] {
-      expect not (nets.contains(own) and found.frames.any(svg => (svg else "").contains(other)))
-    }
-  })
-}
-
-test "two runs at once don't mix their frames" with scenarios {
-  with_tool(() => check_concurrent("--do 'hold 3'", "5-cell --do 'hold 2'"))
-}
-
-test "two runs at once don't mix their nets" with scenarios {
-  other = each("", "--net 2")
-  with_tool(() => check_concurrent("--do 'hold 2' --net 1", "5-cell --do 'hold 2' {other}"))
-}
-
-test "a folder that can't be made is reported" with scenarios {
-  with_tool(() => {
-    result = run_command("-o pass.txt")
-    expect result.exit_code == 1 and result.stderr.contains("the frames weren't all saved")
   })
 }
 
@@ -611,29 +426,6 @@ test "all passes over shapes that aren't solid, and may give no nets" with scena
   })
 }
 
-// The slice of 3x8 is a prism with 10 faces at first, and one with 5 after the turns.
-const tens_and_a_five =
-  "3x8 --do 'turn xz 90 and turn yw 90; hold 200; turn xz -90 and turn yw -90'"
-
-test "nets may have 2,000 faces in all and no more, unless it's a dry run" with scenarios {
-  big = each("", "--big")
-  with_tool(() => {
-    // A file is in the folder's way, so nets that are accepted stop there.
-    accepted = run_command("{tens_and_a_five} {big} -o pass.txt --net {first_frames(200)},7")
-    expect accepted.exit_code == 1 and accepted.stderr.contains("the frames weren't all saved")
-
-    too_many = "{tens_and_a_five} {big} --net {first_frames(201)}"
-    expect_mistake(too_many, "--net: the nets have 2,005 faces in all")
-    expect printed_by("{too_many} -n").count("\nnet ") == 201
-  })
-}
-
-test "the faces that all chooses count toward the limit" with scenarios {
-  with_tool(() => {
-    expect_mistake("600-cell --do 'aim corner; pass; pass' --net all --big", "--net: the nets have")
-  })
-}
-
 test "nets are saved beside the frames, and counted in a last line" with scenarios {
   with_tool(() => {
     expect printed_by("tesseract --do 'hold 1' --net 1") == """
@@ -666,22 +458,6 @@ test "each saved net is of its own frame's slice, at the run's scale" with scena
   with_tool(() => {
     expect run_command("3+5 --do '{source}' --net 5,2,3 {option}").exit_code == 0
     expect read_file("frames/nets.html") == printout.page("3+5 duopyramid", models, Radius(radius))
-  })
-}
-
-test "a run without --net removes the old nets, and saves the same film" with scenarios {
-  with_tool(() => {
-    source = "--do 'turn xw 40 and travel to 0.6 over 3'"
-    expect run_command("{source} --net all").exit_code == 0
-    with_nets = film_in("frames")
-    expect with_nets.frames.all(frame => frame is not none)
-    expect with_nets.flipbook is not none and with_nets.nets is not none
-
-    expect run_command("5-cell -n --net all").exit_code == 0
-    expect film_in("frames") == with_nets
-
-    expect run_command(source).exit_code == 0
-    expect film_in("frames") == Film { ..with_nets, nets: none }
   })
 }
 

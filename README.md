@@ -1,17 +1,20 @@
 # Shadows From Four Dimensions
 
-Turns a four-dimensional solid and carries it through ordinary space. Each SVG frame shows the
-solid's shadow beside its three-dimensional slice, with hidden edges dashed, the faces counted and
-the shape named. A face has the color of the cell that it was cut from. If the slice is only a point or
-a segment, the shadow marks that corner with a red spot, or that edge with a pale red band.
+This command lets a geometry club watch a four-dimensional solid, such as the four-dimensional cube
+or tesseract, turn and pass through ordinary space. It saves a film to watch in a browser, names each
+shape that appears, and can make paper models of those shapes.
 
-    stet release -o out/shadows
-    out/shadows
+We can't see such a solid, so each frame of the film shows it in two ways. Its **shadow** is the whole
+solid flattened into three dimensions by a light, just as a wire cube casts a flat shadow on a wall.
+Its **slice** is only the part that's in our space at that moment, just as a ball that sinks through a
+pond's surface meets it in a circle that grows and shrinks. The fourth direction is called w, and our
+space is where w is 0.
 
-That saves a tour of the tesseract in frames/. Open frames/flipbook.html in a browser to watch it.
-The command also prints each new shape:
+## Make a film
+Build the command with `stet release -o out/shadows`. Then carry a tesseract through our space, corner
+first:
 
-    $ out/shadows tesseract --do 'aim corner; pass over 8' --dry-run
+    $ out/shadows tesseract --do 'aim corner; pass over 8'
     tesseract: 16 corners, 32 edges, 24 faces, 8 cells
     frame    1  nothing
     frame    2  point: 1 corner, 0 edges, 0 faces
@@ -22,29 +25,35 @@ The command also prints each new shape:
     frame    8  tetrahedron: 4 corners, 6 edges, 4 faces (4 triangles)
     frame   10  point: 1 corner, 0 edges, 0 faces
     frame   11  nothing
+    saved 11 frames; to watch, open frames/flipbook.html
 
-Names go by counts. One that ends in "hedron" and only gives the number of faces begins with
-"irregular", so the 12 triangles of `6+4` are an "irregular dodecahedron". But any 8 triangles are an
-"octahedron" and any 20 an "icosahedron", even the slice of `10+4`, which is a bipyramid. A "cuboid" is
-any solid of 6 quadrilaterals, even one that tapers.
+It prints a line whenever the slice becomes a new shape, and saves each frame as an SVG picture. Open
+frames/flipbook.html in a browser to watch them. With no arguments, it makes a longer tour of the
+tesseract. `--out FOLDER` saves somewhere else, and `--dry-run` only prints the shapes.
 
-Only a "cube" is measured. It's a "cuboid" whose 12 edges are equal, and whose faces' 12 diagonals are
-too, to one part in a million. `tesseract --do pass` shows one. A caption only changes with the counts,
-so a cube that stretches into a box, or a box that settles into a cube, is a "cuboid" all the way
-through, and in its nets. To show both names, put a frame with other counts between them, as
-`travel to 2 over 1` does.
+A frame has the shadow on the left and the slice on the right, with hidden edges dashed and the slice's
+faces counted. A four-dimensional solid is bounded by three-dimensional **cells**, as a cube is by
+squares, and each face of the slice has the color of the cell that it was cut from. A paler copy of the
+slice shows where it lies in the shadow. If the slice is only a point or a segment, the shadow marks
+that corner with a red spot, or that edge with a pale red band.
 
-## Solids
-Pick `5-cell`, `tesseract`, `16-cell`, `24-cell`, `120-cell` or `600-cell`. Or combine two regular
-polygons of 3 to 1000 sides: `3x5` is the duoprism of a triangle and a pentagon, and `3+5` is their
-duopyramid.
+## Choose a solid
+The six regular solids are `5-cell`, `tesseract`, `16-cell`, `24-cell`, `120-cell` and `600-cell`. You
+can also combine two regular polygons of 3 to 1000 sides. `3x5` is the product of a triangle and a
+pentagon, called a duoprism, and `3+5` is their sum, called a duopyramid. The largest, `1000+1000`,
+takes about two minutes to build.
 
-    out/shadows 120-cell --do 'aim cell; pass over 120' --out frames/120-cell
-    out/shadows 3x5 --do 'travel to -1; turn xw 180 and turn yz 90 and travel to 1 over 90'
+    $ out/shadows 3x5 --do 'aim cell; pass over 12' --out frames/3x5
+    3x5 duoprism: 15 corners, 30 edges, 23 faces, 8 cells
+    frame    1  nothing
+    frame    2  pentagonal prism: 10 corners, 15 edges, 7 faces (5 quadrilaterals, 2 pentagons)
+    frame   14  flat pentagon: 5 corners, 5 edges, 1 face
+    frame   15  nothing
+    saved 15 frames; to watch, open frames/3x5/flipbook.html
 
-## Scripts
-Give one script, with `--do` or in a file with `--script FILE`. Each step has a line, or ends with `;`,
-and `#` begins a comment. Our space is where w is 0. The solid has radius 1, and starts centered there.
+## Write a script
+Give one script, either with `--do` or in a file with `--script FILE`. Each step has its own line or
+ends with `;`, and `#` begins a comment. The solid has radius 1, and starts centered in our space.
 
 | Step | What it does |
 |-|-|
@@ -56,28 +65,26 @@ and `#` begins a comment. Our space is where w is 0. The solid has radius 1, and
 | `pass over 48`, or `pass` | Goes right through our space, toward +w, in at least that many frames. It adds one wherever a corner arrives, to catch shapes that last only an instant. |
 | `hold 12` | Stays still. |
 
-If a script ends with `aim`, or a turn or travel with no `over`, the result is drawn as a last frame.
+If a script ends with `aim`, or with a turn or travel that has no `over`, the result is drawn as a last
+frame.
 
-A film is too big if it has more than 10,000 frames, or if its frames times the solid's edges come to
-more than 10,000,000. Every frame counts, including those that `pass` adds. Such a run is a mistake, and
-touches no file. `--big` saves it anyway, and a dry run has no limit.
-
-A run first removes the folder's flipbook.html, its nets.html and its frame-00001.svg, frame-00002.svg
-and so on. It saves the new flipbook last, so a run that's stopped early leaves none. A second run in
-the same folder waits for the first.
-
-The command exits with 2 for a mistake in the command line or the script, and with 1 if it can't save.
-If standard output is closed or its disk is full, it says so and exits with 101. Only the printed lines
-are lost: the folder holds all of the new frames, any nets and the flipbook. But if a pipe's reader has
-gone, as with `| head`, the run stops early and quietly, with 141.
-
-## Paper nets
-`--net 3,5,6` makes a net of the slice in each of those frames, to cut out and fold. `--net all` takes
-the middle frame of each solid in the list of shapes, or the earlier of two. `--radius 40` sets how
-many millimeters the solid's radius stands for, from 10 to 80. It's 50 if it isn't given.
+## Make paper models
+A net is a slice's faces laid flat, to cut out and fold. `--net 4,5,6` makes one for each of those
+frames. `--net all` takes the middle frame of each solid in the list of shapes, or the earlier of two.
+`--radius` sets how many millimeters the solid's radius stands for, from 10 to 80, and is 50 if you
+leave it out.
 
     $ out/shadows tesseract --do 'aim corner; pass over 8' --net 4,5,6 --radius 40
-    ...
+    tesseract: 16 corners, 32 edges, 24 faces, 8 cells
+    frame    1  nothing
+    frame    2  point: 1 corner, 0 edges, 0 faces
+    frame    3  tetrahedron: 4 corners, 6 edges, 4 faces (4 triangles)
+    frame    5  truncated tetrahedron: 12 corners, 18 edges, 8 faces (4 triangles, 4 hexagons)
+    frame    6  octahedron: 6 corners, 12 edges, 8 faces (8 triangles)
+    frame    7  truncated tetrahedron: 12 corners, 18 edges, 8 faces (4 triangles, 4 hexagons)
+    frame    8  tetrahedron: 4 corners, 6 edges, 4 faces (4 triangles)
+    frame   10  point: 1 corner, 0 edges, 0 faces
+    frame   11  nothing
     net      4  tetrahedron: edges 56.6 to 56.6 mm, volume 21.3 ml
     net      5  truncated tetrahedron: edges 28.3 to 28.3 mm, volume 61.3 ml
     net      6  octahedron: edges 56.6 to 56.6 mm, volume 85.3 ml
@@ -102,73 +109,71 @@ On a very round slice, a tab may be as thin as 0.25 mm, since wider ones would t
 Where a tab is too thin to glue, use tape. An edge under 5 mm has no number or tab, so a piece with no
 edge of 5 mm is unmarked, and nothing shows where it goes.
 
-It's a mistake to ask for a frame that's past the film's end, or whose slice isn't a solid. So is
-saving nets with more than 2,000 faces in all, even with `--big`. A dry run prints the `net` lines,
-and has no limit.
+## What the names mean
+A name comes from counting the slice's faces and their sides, however they're shaped or arranged. So a
+"cuboid" is any solid of 6 quadrilaterals, even one that slants or tapers, and a "truncated octahedron"
+is any 6 quadrilaterals and 8 hexagons. Any 8 triangles are an "octahedron" and any 20 an
+"icosahedron", even the slice of `10+4`, which is a bipyramid. Otherwise, a name that only gives the
+number of faces begins with "irregular", so the 12 triangles of `6+4` are an "irregular dodecahedron".
 
-## How far to trust it
-**Checked on every slice.** It's proved that a solid or flat slice gets past this check only if:
-- Each side of a face meets exactly one other, and corners minus edges plus faces is two.
-- It's in one piece, joined by edges and not just at corners.
-- Each face has three corners or more, and none of them twice.
-- The faces use every corner of the slice, and no others.
+Only a "cube" is measured. It's a cuboid whose 12 edges are equal, and whose faces' 12 diagonals are
+too, to one part in a million. But a name only changes when the counts do. So a cube that stretches into
+a box, or a box that settles into a cube, is a "cuboid" all the way through, and in its nets. To show
+both names, put a frame with other counts between them:
 
-A slice that failed would stop the program. That none does fail is only tested. The check looks at
-how the parts are joined, and not at where they are.
+    $ out/shadows --do 'hold 2; travel to 2 over 1; turn xw 30; travel to 0' --dry-run
+    tesseract: 16 corners, 32 edges, 24 faces, 8 cells
+    frame    1  cube: 8 corners, 12 edges, 6 faces (6 quadrilaterals)
+    frame    3  nothing
+    frame    4  cuboid: 8 corners, 12 edges, 6 faces (6 quadrilaterals)
 
-**Proved, about captions.**
-- Two solid slices with as many corners, edges and faces of each type get the same caption, apart from
-  the choice between "cube" and "cuboid".
-- A new entry begins in the list of shapes exactly when a frame's counts differ from the last frame's.
-- An entry counts as a cube exactly if all of its frames measure as cubes.
-- A frame is drawn from its own pose's slice and that slice's counts, and as a cube only if that slice
-  measures as one.
+## Limits and mistakes
+A film is too big if it has more than 10,000 frames, or if its frames times the solid's edges come to
+more than 10,000,000. Every frame counts, including those that `pass` adds. `--big` saves it anyway.
+Nets may have 2,000 faces in all, even with `--big`. A dry run has no limits, and still prints the
+`net` lines.
 
-These proofs stop at what's handed over to be printed or drawn. Cutting a slice, measuring a cube, the
-words and pictures that come out, and saving every frame under its own number are only tested.
+It's a mistake to go over a limit, or to ask for the net of a frame that's past the film's end or whose
+slice isn't a solid. A run with a mistake touches no file. Before a run saves, it removes the
+folder's flipbook.html, its nets.html and its frame-00001.svg, frame-00002.svg and so on. It saves the
+new flipbook last, so a run that's stopped early leaves none. A second run in the same folder waits for
+the first.
 
-**Proved, about your files.** A dry run saves and removes nothing. Any other run saves and removes
-nothing until:
-- The solid's name and the script have been accepted.
-- The film's size has been checked, unless you give `--big`.
-- The frames that `--net` asks for have been looked up, and their faces come to 2,000 or fewer.
+The command exits with 2 for a mistake in the command line or the script, and with 1 if it can't save.
+If standard output is closed or its disk is full, it says so and exits with 101. Only the printed lines
+are lost: the folder holds all of the new frames, any nets and the flipbook. But if a pipe's reader has
+gone, as with `| head`, the run stops early and quietly, with 141.
 
-It's only tested that the right names, scripts and frames are accepted, that the nets' faces are
-counted rightly, and that a film is refused exactly when it's too big. Of that last rule, just the
-comparison with the two limits is proved.
+## What's proved, and what's only tested
+`stet prove` checks that these three things hold for every input.
 
-**Only tested.**
-- The solids' edges, faces and cells, and the turns, travel and aiming.
-- That the slice has the real one's corners, edges and faces, each with the right cell. It's compared
-  with a plain version, even with corners exactly in our space or a hair away. Where corners are as close
-  as rounding error, an instant's shape can be missed (see NOTES.md), but a journey never goes back.
-- What's in the SVG. Frames are read back, and compared with rays cast at the solid: each edge's place
-  and dashes, and each face's place and color, in the slice and in its paler copy. Their red mark, gauge,
-  strip of cells and captions are checked too. That covers the six regular solids, two polygons of up
-  to about 30 sides, and a triangle with one of up to 1000.
-- The same, where a corner is a hair from our space or an edge is a hair from coming into view. That's
-  too fine for rays, so what's hidden is worked out from the walls that each part lies in. The tests go
-  up to a triangle with a polygon of 300 sides.
-- The shapes' names, and that the caption which is printed is the one that's drawn.
-- Which slices measure as cubes, on both sides of the one part in a million, and from the smallest to
-  the largest. Also that a frame has one name in the list, its picture, the flipbook and its net, and in
-  a dry run.
-- That different counts give different captions, by reading the counts back from the words, for faces
-  of 3 to 1002 sides.
-- That only frames, nets and the flipbook are removed, and that a folder never mixes two runs, even if
-  one is killed, the disk fails or both run at once. For nets, that includes a power cut.
-- The nets, and their printed lengths and volumes. Sheets are read back and compared with the slice:
-  each face's shape, color and outer side, each edge's lines, tab and numbers, and that nothing overlaps
-  or leaves its sheet. That covers the six regular solids, two polygons of up to 9 sides in any pose,
-  a few rounder ones, and slices with slivers. On a smaller sample, no two pieces could have been joined.
-  A different unfolding might still have fewer.
-- That on those nets, and on nearly level solids with many thin faces, each number is clear of
-  cuts and other numbers, and is on its edge's piece or has an arrow to its edge. The digits are taken to be
-  the size of Helvetica's or Arial's. If a blue number had no room, the program would stop. That none
-  runs out is tested with up to about 1,400 on a piece.
-- That nets print one sheet to a page, on A4 and US Letter, and are laid out at true size. test/print.sh
-  tries that in Chromium, and is skipped if there's none.
-- That the flipbook plays every frame in order, and that its controls work. test/flipbook.sh tries that
-  in Chromium, and is skipped if there's none.
-- That the flipbook's list shows each frame number whole, in windows from 320 pixels wide. test/list.sh
-  tries up to five digits in the same way, and slow/longest.sh six.
+- **A slice is closed.** Every solid or flat slice is checked as it's made, and one that failed would
+  stop the program. It's proved to pass only if it's one piece, joined by edges, in which each side of
+  a face meets exactly one other, each face has three corners or more and none twice, the faces use
+  exactly its corners, and corners minus edges plus faces is two. The check doesn't look at where the
+  parts are, and it's only tested that no slice fails it.
+- **Captions follow the counts.** A new entry begins in the list of shapes exactly when the counts
+  change, and it counts as a cube exactly if all of its frames measure as cubes. Solid slices with the
+  same counts get the same caption, apart from that choice. A frame is drawn from its own pose's slice
+  and counts, and as a cube only if it measures as one. Cutting and measuring a slice, the words and
+  pictures that come out, and saving each frame under its own number are only tested.
+- **Your files are left alone until the checks have passed.** A dry run saves and removes nothing. Nor
+  does any other run until its solid and script are accepted, its size is checked (unless you give
+  `--big`), and its nets' frames are looked up and come to 2,000 faces or fewer. The comparisons with
+  the limits are proved, but the counting, and accepting the right input, are only tested.
+
+Everything else is only tested, by `stet test --scripts`.
+
+- The solids, their motions and their names are checked against known answers, and slices against a
+  plain version. Where corners are as close as rounding error, an instant's shape can be missed (see
+  NOTES.md), but the tests find no journey that goes back to an earlier shape.
+- Frames are read back and compared with what a camera would see. That covers the regular solids, two
+  polygons of up to about 30 sides, and a triangle with one of up to 1000, or 300 when a corner is a
+  hair from our space.
+- Nets are read back and compared with their slices, for the regular solids, two polygons of up to 9
+  sides in any pose, and some rounder or thinner ones. Another unfolding might have fewer pieces. The
+  digits are taken to be the size of Helvetica's or Arial's. If a blue number had no room, the program
+  would stop, but none runs out with up to about 1,400 on a piece.
+- Simulated kills, disk failures and two runs at once never leave two films mixed in a folder. After a
+  power cut, the tests only check that no nets are beside another run's frames.
+- The flipbook and the printing of nets are tried in Chromium, and those tests are skipped without it.
